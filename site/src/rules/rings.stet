@@ -1,0 +1,46 @@
+// Rings, and the wave that they add up to.
+import ./grid { Cell, distance }
+import ./stones { Side }
+
+// A ring counts for this many turns, and then fades.
+pub const ring_life = 6
+
+pub type Radius = Int where 0 <= it <= ring_life
+
+// `turn` is the turn on which the ring's stone was thrown.
+pub data Ring { center: Cell, side: Side, turn: Int, radius: Radius = 0 }
+
+pub fn Ring.is_under(self, cell: Cell) -> Bool { distance(@center, cell) == @radius }
+
+// The rings as they are a turn later.
+pub fn widened(rings: [Ring]) -> List<Ring> {
+  spec lasting = rings.filter(ring => ring.radius < 6)
+  claim result.size == lasting.size
+  claim every i, ring in result {
+    ring.radius == lasting[i].radius + 1 and ring == Ring { ..lasting[i], radius: ring.radius }
+  }
+
+  var wider = List<Ring>()
+  for ring in rings {
+    if ring.radius < ring_life { wider.push(Ring { ..ring, radius: ring.radius + 1 }) }
+  }
+
+  wider
+}
+
+// How many of one side's rings are under a cell.
+pub spec fn strength(rings: [Ring], side: Side, cell: Cell) -> Int {
+  rings.count(ring => ring.side == side and distance(ring.center, cell) == ring.radius)
+}
+
+// The net wave under a cell, in which opposing rings have cancelled one for one.
+pub fn wave(rings: [Ring], cell: Cell) -> Int {
+  claim result == strength(rings, :gold, cell) - strength(rings, :violet, cell)
+
+  var net = 0
+  for ring in rings {
+    if ring.is_under(cell) { net += ring.side.sign() }
+  }
+
+  net
+}
