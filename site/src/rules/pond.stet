@@ -1,6 +1,7 @@
 // The water and what floats on it, from one turn to the next.
 import ./grid { Cell }
-import ./rings { Ring, strength, wave, widened }
+import ./meetings
+import ./rings { Radius, Ring, rings_from, strength, wave, widened }
 import ./stones { Side, Throw }
 
 // A leaf's weight is both the net wave that lifts it and the points that it's worth.
@@ -31,6 +32,8 @@ pub type Pond {
 }
   // A ring is always exactly as wide as it is old.
   claim every ring in @rings { ring.radius == @turn + 1 - ring.turn }
+  // No more than two of a turn's rings ever cross a cell together, and that lifts no leaf.
+  claim meetings.cross_in_pairs_at_most(@rings)
 
 pub fn Pond.new(leaves: [Leaf]) -> Pond { Pond { turn: 0, rings: [], leaves } }
 
@@ -48,7 +51,14 @@ pub fn Pond.with_stone(self, side: Side, throw: Throw) -> Pond {
     ring.center == center and ring.side == side and ring.radius == 0
   }
 
-  started = throw.touches(side).map(center => Ring { center, side, turn: @turn + 1 })
+  turn = @turn + 1
+  started = rings_from(side, throw, turn)
+  prove every cell: Cell {
+    every radius: Radius { meetings.crossing(started, turn, cell, radius) <= 2 }
+  } by {
+    meetings.one_stone(side, throw, turn, cell, radius)
+  }
+
   Pond { ..self, rings: @rings + started }
 }
 
@@ -71,10 +81,33 @@ pub fn Pond.advanced(self) -> Pond {
     }
   }
 
+  // It always takes a meeting of the winner's rings from different turns.
+  claim every i, leaf in @leaves {
+    if leaf.capture is none and result.leaves[i].capture is some(capture) {
+      meetings.is_meeting(result.rings, capture.side, leaf.cell)
+    }
+  }
+
   // Nobody ever loses a leaf that they've won.
   claim every i, leaf in @leaves { leaf.capture is none or result.leaves[i] == leaf }
 
   (turn, rings) = (@turn + 1, widened(@rings))
+  prove every thrown: Int {
+    every cell: Cell {
+      every radius: Radius { meetings.crossing(rings, thrown, cell, radius) <= 2 }
+    }
+  } by {
+    meetings.widening_adds_none(@rings, thrown, cell, radius)
+  }
+
+  prove every cell: Cell {
+    every side: Side {
+      strength(rings, side, cell) < 3 or meetings.is_meeting(rings, side, cell)
+    }
+  } by {
+    meetings.three_rings_are_a_meeting(rings, side, cell)
+  }
+
   Pond { turn, rings, leaves: @leaves.map(leaf => leaf.judged(rings, turn)) }
 }
 

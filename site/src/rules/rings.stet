@@ -1,6 +1,6 @@
 // Rings, and the wave that they add up to.
 import ./grid { Cell, distance }
-import ./stones { Side }
+import ./stones { Side, Throw }
 
 // A ring counts for this many turns, and then fades.
 pub const ring_life = 6
@@ -12,6 +12,11 @@ pub data Ring { center: Cell, side: Side, turn: Int, radius: Radius = 0 }
 
 pub fn Ring.is_under(self, cell: Cell) -> Bool { distance(@center, cell) == @radius }
 
+// Each touch of a stone starts a ring.
+pub fn rings_from(side: Side, throw: Throw, turn: Int) -> List<Ring> {
+  throw.touches(side).map(center => Ring { center, side, turn })
+}
+
 // The rings as they are a turn later.
 pub fn widened(rings: [Ring]) -> List<Ring> {
   spec lasting = rings.filter(ring => ring.radius < 6)
@@ -20,12 +25,9 @@ pub fn widened(rings: [Ring]) -> List<Ring> {
     ring.radius == lasting[i].radius + 1 and ring == Ring { ..lasting[i], radius: ring.radius }
   }
 
-  var wider = List<Ring>()
-  for ring in rings {
-    if ring.radius < ring_life { wider.push(Ring { ..ring, radius: ring.radius + 1 }) }
-  }
-
-  wider
+  rings
+    .filter(ring => ring.radius < ring_life)
+    .map(ring => Ring { ..ring, radius: ring.radius + 1 })
 }
 
 // How many of one side's rings are under a cell.
