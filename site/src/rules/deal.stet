@@ -1,0 +1,42 @@
+// The start of a duel.
+import random
+import ./game { Game }
+import ./grid { Cell, distance }
+import ./pond { Leaf, Weight }
+import ./stones { Side }
+
+pub const stones_each = 10
+
+const pair_weights: List<Weight> = [4, 3, 3, 3, 3]
+
+pub fn duel(seed: Int) -> Game {
+  Game(named(scatter(seed)), [Side.gold, Side.violet].repeat(stones_each))
+}
+
+// The leaves fall in opposite pairs, so that the pond looks the same from both banks.
+fn scatter(seed: Int) -> List<(Cell, Weight)> {
+  var rng = random.new(seed)
+  var free = grid.all_cells().filter(cell => {
+    0 < cell.column < grid.columns - 1 and distance(cell, cell.opposite()) > 1
+  })
+
+  var fallen = List<(Cell, Weight)>()
+  for weight in pair_weights {
+    // Four pairs crowd out at most 72 of the 106 cells.
+    cell = rng.choice(free) else panic("there's room for every pair")
+    fallen.extend([(cell, weight), (cell.opposite(), weight)])
+    free.retain(other => distance(other, cell) > 1 and distance(other, cell.opposite()) > 1)
+  }
+
+  fallen
+}
+
+// Letters the leaves from left to right.
+pub fn named(fallen: [(Cell, Weight)]) -> List<Leaf> {
+  var leaves = List<Leaf>()
+  for i, (cell, weight) in fallen.sorted_by(((at, _)) => (at.column, at.row)) {
+    leaves.push(Leaf { name: "{Char(u8(65 + i))}", cell, weight })
+  }
+
+  leaves
+}

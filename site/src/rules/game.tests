@@ -1,0 +1,27 @@
+import ./grid { Cell }
+
+const near_leaf = Leaf { name: "A", cell: Cell { column: 3, row: 4 }, weight: 4 }
+const far_leaf = Leaf { name: "B", cell: Cell { column: 13, row: 8 }, weight: 3 }
+
+fn short(row: grid.Row) -> Throw { Throw { row, stride: 3 } }
+
+test "the sides throw in order until their stones are gone" {
+  start = Game([near_leaf], [:gold, :violet, :gold])
+  expect (start.thrower(), start.stones_left(:gold)) == (some(Side.gold), 2)
+  second = start.played(short(0))
+  expect (second.thrower(), second.stones_left(:gold)) == (some(Side.violet), 1)
+  end = second.played(short(0)).played(short(0))
+  expect end.is_over() and end.thrower() is none and end.leader() is none
+}
+
+test "a meeting that's due after the last stone still counts" {
+  start = Game([near_leaf, far_leaf], [:gold, :violet, :gold])
+  waiting = start.played(short(0)).played(short(0)).played(short(2))
+  expect waiting.thrower() is none and not waiting.is_over()
+  expect waiting.played(none).is_over() and waiting.played(none).leader() == :gold
+}
+
+test "the game ends with its last leaf, even if there are stones left" {
+  end = Game([near_leaf], [:gold, :gold, :violet]).played(short(2)).played(short(4))
+  expect end.is_over() and end.thrower() is none
+}
