@@ -9,6 +9,9 @@ pub const stones_each = 10
 
 const pair_weights: List<Weight> = [4, 3, 3, 3, 3]
 
+// There's no I, which would look like a 1 beside the leaf's weight.
+const letters = "ABCDEFGHJK"
+
 pub fn duel(seed: Int) -> Game {
   Game(named(scatter(seed)), [Side.gold, Side.violet].repeat(stones_each))
 }
@@ -35,7 +38,7 @@ fn scatter(seed: Int) -> List<(Cell, Weight)> {
 pub fn named(fallen: [(Cell, Weight)]) -> List<Leaf> {
   var leaves = List<Leaf>()
   for i, (cell, weight) in fallen.sorted_by(((at, _)) => (at.column, at.row)) {
-    leaves.push(Leaf { name: "{Char(u8(65 + i))}", cell, weight })
+    leaves.push(Leaf { name: letters[i..i + 1], cell, weight })
   }
 
   leaves

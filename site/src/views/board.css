@@ -1,0 +1,11 @@
+/* The two shapes are those of the picture in paint/layout.stet. */
+canvas {
+  display: block;
+  width: 100%;
+  aspect-ratio: 1020 / 588;
+  border-radius: 16px;
+}
+
+@media (max-width: 600px) {
+  canvas { aspect-ratio: 588 / 1020 }
+}
