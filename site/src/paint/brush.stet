@@ -28,6 +28,14 @@ pub fn Brush.disc(self, at: Point, radius: F64, color: Str) {
   @pen.fill()
 }
 
+pub fn Brush.glow(self, at: Point, radius: F64, color: Color, opacity: F64) {
+  light = @pen.create_radial_gradient(at.x, at.y, 0, at.x, at.y, radius)
+  light.add_color_stop(0, color.at(opacity))
+  light.add_color_stop(1, color.at(0.0))
+  @pen.fill_style = light
+  @pen.fill_rect(at.x - radius, at.y - radius, 2.0 * radius, 2.0 * radius)
+}
+
 pub fn Brush.oval(self, at: Point, long: F64, short: F64, angle: F64, color: Str) {
   @pen.fill_style = color
   @pen.begin_path()

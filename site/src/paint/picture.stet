@@ -1,17 +1,28 @@
 // Paints one frame, from the bottom of the pond upward.
 import browser
-import ../rules/pond { Pond }
 import ../rules/stones { Side }
 import ./brush { Brush }
 import ./layout { center_of }
 import ./leaves { paint_leaf }
 import ./scenery { paint_bank, paint_water }
+import ./skipping { paint_aim, paint_squares }
+import ./ripples { paint_ring, paint_waves }
+import ./scene { Scene }
 
-pub fn paint(canvas: HTMLCanvasElement, pond: Pond, seconds: F64) {
+pub fn paint(canvas: HTMLCanvasElement, scene: Scene, seconds: F64) {
   brush = fitted_brush(canvas, seconds) else return
   paint_water(brush)
+  for ring in scene.pond.rings { paint_ring(brush, ring, 0.0) }
+  paint_waves(brush, scene.pond.rings, 1.0)
   for side in Side.all { paint_bank(brush, side) }
-  for leaf in pond.leaves { paint_leaf(brush, leaf, center_of(leaf.cell), 1.0) }
+  if scene.thrower is some(side) and scene.aim is some(throw) { paint_aim(brush, side, throw) }
+  for side in Side.all {
+    paint_squares(brush, side, scene.thrower == side, scene.aim?.row)
+  }
+
+  for leaf in scene.pond.leaves {
+    if leaf.is_afloat() { paint_leaf(brush, leaf, center_of(leaf.cell), 1.0) }
+  }
 }
 
 // Gives the canvas a pixel for each of the screen's, and scales the picture to fill it. The style

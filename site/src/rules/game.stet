@@ -1,6 +1,7 @@
 // Whose turn it is, and when a game ends.
 import ./forecast { forecast, schedule }
 import ./pond { Leaf, Pond }
+import ./rings { favored_by }
 import ./stones { Side, Throw }
 
 // `order` says who throws on each turn.
@@ -43,6 +44,5 @@ pub fn Game.leader(self) -> Side? {
     (result == side) == (@pond.score(side) > @pond.score(side.other()))
   }
 
-  lead = @pond.score(:gold) - @pond.score(:violet)
-  if lead > 0 { :gold } else if lead < 0 { :violet } else { none }
+  favored_by(@pond.score(:gold) - @pond.score(:violet))
 }

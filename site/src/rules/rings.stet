@@ -46,3 +46,7 @@ pub fn wave(rings: [Ring], cell: Cell) -> Int {
 
   net
 }
+
+pub fn favored_by(net: Int) -> Side? {
+  if net > 0 { :gold } else if net < 0 { :violet } else { none }
+}

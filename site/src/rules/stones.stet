@@ -1,4 +1,5 @@
 // Where a stone touches the water. There's no luck or aim in it.
+import json { Json }
 import ./grid { Cell, Row }
 
 // Gold throws from the left bank and its rings count up. Violet faces it, and counts down.
@@ -18,6 +19,7 @@ pub type Stride = Int where 3 <= it <= 5
 pub const strides: List<Stride> = [3, 4, 5]
 
 pub data Throw { row: Row, stride: Stride }
+pub Throw is Json
 
 pub fn all_throws() -> List<Throw> {
   List.filled_by(grid.rows * strides.size, i => {

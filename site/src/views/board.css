@@ -4,7 +4,11 @@ canvas {
   width: 100%;
   aspect-ratio: 1020 / 588;
   border-radius: 16px;
+  touch-action: manipulation;
+  user-select: none;
 }
+
+.aiming { cursor: crosshair }
 
 @media (max-width: 600px) {
   canvas { aspect-ratio: 588 / 1020 }

@@ -1,16 +1,56 @@
-// The canvas.
+// The canvas, and aiming by pointing at it.
 import browser
+import ../paint/layout { Point }
 import ../paint/picture { paint }
-import ../rules/deal
+import ../paint/scene { Scene }
+import ../rules/stones { Throw }
+import ../state/aim
+import ../state/session
+
+var is_dragging = false
 
 fn animate(canvas: HTMLCanvasElement) {
-  game = deal.duel(Random.below(1_000_000))
   loop {
     now = await Window.next_frame()
-    paint(canvas, game.pond, now / 1000.0)
+    scene = Scene { pond: session.game.pond, thrower: session.player, aim: aim.shown }
+    paint(canvas, scene, now / 1000.0)
   }
 }
 
+fn throw_at(event: PointerEvent) -> Throw? {
+  point =
+    layout.from_canvas(Point { x: event.x, y: event.y }, Point { x: event.width, y: event.height })
+  layout.throw_toward(point, try session.player, aim.stride)
+}
+
+fn aim_at(event: PointerEvent) {
+  if throw_at(event) is some(throw) { aim.choose(throw) }
+}
+
+// A finger may only be scrolling the page, so it aims by a tap alone.
+fn press(event: PointerEvent) {
+  if event.touch or event.button != 0 { return }
+  @is_dragging = true
+  aim_at(event)
+}
+
+fn follow(event: PointerEvent) {
+  if event.touch { return }
+  if @is_dragging { aim_at(event) } else { aim.hover(throw_at(event)) }
+}
+
 pub view Board() {
-  <canvas role="img" aria-label="The pond" on.mount={await animate(element)}></canvas>
+  <canvas
+    role="img"
+    aria-label="The pond"
+    class.aiming={session.player is not none}
+    on.mount={await animate(element)}
+    on.pointerdown={press(event)}
+    on.pointermove={follow(event)}
+    on.pointerup={@is_dragging = false}
+    on.pointercancel={@is_dragging = false}
+    on.pointerleave={aim.hover(none)}
+    on.click={aim_at(event)}
+    on.dblclick={session.throw_stone()}
+  ></canvas>
 }

@@ -1,0 +1,63 @@
+import test_tabs { BrowserTab, TestColor, css, open_blank_tab, wait }
+
+// Opens the page with a saved game, and with few frames so that waiting is cheap.
+pub fn open_game(saved: Str) -> BrowserTab {
+  tab = open_blank_tab()
+  tab.store(:local, "game", saved)
+  tab.visit("/")
+  tab.set_frame_rate(2)
+  tab
+}
+
+// The canvas's pixel at the middle of a cell. Gold's bank is column -1.
+fn pixel_of(tab: BrowserTab, column: Int, row: Int, down: F64 = 0.0) -> (F64, F64) {
+  scale = tab.bounding_box(css("canvas")).width / 1020.0
+  (F64(120 + 60 * column) * scale, (F64(54 + 60 * row) + down) * scale)
+}
+
+pub fn point_at_cell(tab: BrowserTab, column: Int, row: Int) {
+  (x, y) = pixel_of(tab, column, row)
+  tab.point_at(css("canvas"), x, y)
+}
+
+pub fn click_cell(tab: BrowserTab, column: Int, row: Int) {
+  point_at_cell(tab, column, row)
+  tab.pointer_down()
+  tab.pointer_up()
+}
+
+fn symbol_for(color: TestColor) -> Str {
+  if color.r < 100 { "." } else if color.b > color.g { "v" } else { "g" }
+}
+
+pub fn color_near(tab: BrowserTab, column: Int, row: Int, down: F64 = 0.0) -> TestColor {
+  (x, y) = pixel_of(tab, column, row, down: down)
+  tab.color_at(css("canvas"), x, y)
+}
+
+// Reads a row of cells off the canvas: g for gold, v for violet, L for a leaf and a dot for water.
+pub fn painted_row(tab: BrowserTab, row: Int) -> Text {
+  wait(500ms)
+  var symbols = ""
+  for column in 0..14 {
+    blade = color_near(tab, column, row, down: 11.0)
+    is_leaf = blade.g > 170 and blade.g > blade.r + 40 or blade.r > blade.g + 100
+    symbols.add(if is_leaf { "L" } else { symbol_for(color_near(tab, column, row)) })
+  }
+
+  symbols
+}
+
+pub fn start_throw(tab: BrowserTab, square: Int, stride: Int) {
+  tab.click("Square {square}")
+  tab.click("Stride {stride}")
+  tab.click("Throw")
+}
+
+// Throws, and waits for all that follows.
+pub fn play(tab: BrowserTab, square: Int, stride: Int) {
+  start_throw(tab, square, stride)
+  wait(10s)
+}
+
+pub fn pressed(tab: BrowserTab) -> List<Text> { tab.texts(css(".controls [aria-pressed=true]")) }

@@ -1,0 +1,46 @@
+// The bank squares, and a stone's line across the water.
+import browser
+import ../rules/grid { Row }
+import ../rules/stones { Side, Throw }
+import ./brush { Brush, color_of, foam, ink }
+import ./layout { Point, bank_square, skipping_line }
+
+pub fn paint_squares(brush: Brush, side: Side, is_throwing: Bool, chosen: Row?) {
+  color = color_of(side)
+  for row in 0..grid.rows {
+    at = bank_square(side, row)
+    (face, number) = if not is_throwing {
+      ("#35473f", color.at(0.55))
+    } else if chosen == row {
+      (color.at(1.0), ink.at(1.0))
+    } else {
+      ("#4a5a50", color.at(1.0))
+    }
+
+    brush.slab(at + Point { x: 1.0, y: 3.0 }, 42.0, 44.0, 12.0, ink.at(0.5))
+    brush.slab(at, 42.0, 44.0, 12.0, face)
+    brush.level(at, () => brush.write("{row + 1}", Point {}, 19, number))
+  }
+}
+
+// A longer hop is a higher one.
+fn hop_height(from: Point, to: Point) -> F64 { (to.x - from.x).abs() * 0.13 }
+
+pub fn paint_aim(brush: Brush, side: Side, throw: Throw) {
+  line = skipping_line(side, throw)
+  brush.pen.save()
+  brush.pen.set_line_dash([1.0, 9.0])
+  brush.pen.line_dash_offset = -brush.seconds * 20.0
+  for hop in 1..line.size {
+    (from, to) = (line[hop - 1], line[hop])
+    bend = from.toward(to, 0.5) - Point { y: 2.0 * hop_height(from, to) }
+    brush.curve(from, bend, to, 3.5, foam.at(0.9))
+  }
+
+  brush.pen.restore()
+  for touch in line[1..] {
+    brush.disc(touch, 13.0, ink.at(0.7))
+    brush.circle(touch, 13.0, 2.5, foam.at(1.0))
+    brush.disc(touch, 6.0, color_of(side).at(1.0))
+  }
+}

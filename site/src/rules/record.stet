@@ -1,0 +1,42 @@
+// A game is kept as its deal and its throws. All the rest is worked out by playing them again, so
+// nothing that's saved can describe a pond that breaks the rules.
+import json { Json }
+import ./deal
+import ./game { Game }
+import ./pond { Leaf }
+import ./stones { Throw }
+
+pub data Record { seed: Int, throws: List<Throw> = [] }
+pub Record is Json
+
+// A turn has no throw once the stones have run out.
+pub data Turn { before: Game, throw: Throw?, after: Game }
+
+pub fn Turn.number(self) -> Int { @after.pond.turn }
+
+pub fn Turn.leaves_won(self) -> List<Leaf> {
+  @after.pond.leaves.filter(leaf => leaf.capture?.turn == @number())
+}
+
+pub fn Record.start(self) -> Game { deal.duel(@seed) }
+
+// Every turn up to the next throw, or to the end of the game.
+pub fn Record.turns(self) -> List<Turn> {
+  var game = @start(), turns = List<Turn>()
+  while not game.is_over() {
+    var throw: Throw? = none
+    if game.thrower() is not none { throw = @throws.get(turns.size) else break }
+    after = game.played(throw)
+    turns.push(Turn { before: game, throw, after })
+    game = after
+  }
+
+  turns
+}
+
+pub fn Record.game(self) -> Game { @turns().last()?.after else @start() }
+
+pub fn Record.with_throw(self, throw: Throw) -> Record {
+  if @game().thrower() is none { return self }
+  Record { ..self, throws: @throws + [throw] }
+}
