@@ -1,5 +1,5 @@
 import test_tabs { css, open_tab, wait }
-import ./helpers { click_cell, open_game, painted_row, play, point_at_cell, pressed }
+import ./helpers { click_cell, open_game, painted_row, play, point_at_cell, pressed, start_throw }
 
 with test_tabs
 
@@ -27,4 +27,30 @@ test "a click chooses a line, a drag moves it, and hovering then leaves it alone
   expect painted_row(tab, 0) == "..g.g....L...."
   click_cell(tab, -1, 2)
   expect pressed(tab) == ["3", "3"]
+}
+
+// B3 is at column 4 of row 2. Gold's first stone starts two rings four cells from it, Violet's
+// stays far off, and Gold's second starts a ring two cells from it.
+const gold_about_to_win_b = `{"seed": 1, "throws": [{"row": 6, "stride": 3}, {"row": 8, "stride": 3}, {"row": 0, "stride": 3}]}`
+
+test "a leaf leaves the water and joins the score once the rings have reached it" {
+  tab = open_game(gold_about_to_win_b)
+  expect painted_row(tab, 2)[4] == 'L'
+  start_throw(tab, 9, 3)
+  expect tab.texts(css(".points")) == ["0", "0"] and tab.is_visible("Turn 4")
+  wait(5s)
+  expect tab.texts(css(".points")) == ["3", "0"] and tab.is_visible("Turn 5")
+  expect tab.texts(css(".gold .won .leaf")) == ["B3"]
+  expect painted_row(tab, 2)[4] == 'g'
+}
+
+test "nothing can be thrown while a stone is in the air, and a reload doesn't lose it" {
+  tab = open_game(friends)
+  point_at_cell(tab, 4, 0)
+  tab.double_click(css("canvas"))
+  tab.double_click(css("canvas"))
+  expect tab.is_disabled("Throw") and tab.is_disabled("Square 1")
+  tab.reload()
+  expect tab.is_visible("Turn 2") and tab.is_enabled("Square 1")
+  expect (tab.count(css(".gold .stone")), tab.count(css(".violet .stone"))) == (9, 10)
 }

@@ -2,10 +2,39 @@
 import browser
 import math { tau }
 import ../rules/pond { Leaf }
-import ./brush { Brush, ink }
-import ./layout { Point, direction, scatter }
+import ../rules/rings { favored_by }
+import ../rules/stones { Side }
+import ../words { signed }
+import ./brush { Brush, color_of, ink }
+import ./layout { Point, center_of, direction, from_edge, scatter }
+import ./timing { eased }
 
-pub fn paint_leaf(brush: Brush, leaf: Leaf, at: Point, size: F64) {
+// A leaf rises on the net wave that's under it, and has a badge for its height.
+pub fn paint_floating(brush: Brush, leaf: Leaf, net: Int, swell: F64) {
+  at = center_of(leaf.cell)
+  paint_leaf(brush, leaf, at, 1.0 + 0.05 * F64(net.abs()) * swell)
+  color = color_of(favored_by(net) else return)
+  brush.level(at, () => {
+    badge = Point { x: 24.0, y: 20.0 }
+    brush.slab(badge, 30.0, 20.0, 10.0, ink.at(0.85 * swell))
+    brush.write(signed(net), badge, 14, color.at(swell))
+  })
+}
+
+// A leaf that's been won leaps up in a burst of light, and then flies to its winner's bank.
+pub fn paint_won(brush: Brush, leaf: Leaf, side: Side, progress: F64) {
+  (start, color) = (center_of(leaf.cell), color_of(side))
+  (leap, trip) = (eased(progress / 0.35), eased((progress - 0.5) / 0.5))
+  brush.glow(start, 50.0 + 60.0 * leap, color, 0.8 * (1.0 - trip))
+  for spark in 0..16 {
+    flung = direction(F64(spark) * tau / 16.0) * progress.sqrt() * (60.0 + 50.0 * scatter(spark, 7))
+    brush.disc(start + flung, 3.5, color.at(1.0 - progress))
+  }
+
+  paint_leaf(brush, leaf, start.toward(from_edge(side, 40.0, -60.0), trip), 1.0 + 0.5 * leap)
+}
+
+fn paint_leaf(brush: Brush, leaf: Leaf, at: Point, size: F64) {
   lie = scatter(leaf.cell.column, leaf.cell.row) * tau
   angle = lie + (brush.seconds * 0.7 + lie).sin() * 0.1
   brush.placed(at + Point { x: 3.0, y: 5.0 } * size, angle, () => {
@@ -18,7 +47,7 @@ pub fn paint_leaf(brush: Brush, leaf: Leaf, at: Point, size: F64) {
     paint_blade(brush, leaf)
   })
 
-  brush.level(at, () => brush.write("{leaf.name}{leaf.weight}", Point {}, 18, ink.at(1.0)))
+  brush.level(at, () => brush.write(leaf.label(), Point {}, 18, ink.at(1.0)))
 }
 
 fn is_maple(leaf: Leaf) -> Bool { leaf.weight == 4 }

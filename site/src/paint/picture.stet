@@ -1,27 +1,55 @@
 // Paints one frame, from the bottom of the pond upward.
 import browser
+import ../rules/rings { wave, widened }
 import ../rules/stones { Side }
 import ./brush { Brush }
-import ./layout { center_of }
-import ./leaves { paint_leaf }
-import ./scenery { paint_bank, paint_water }
-import ./skipping { paint_aim, paint_squares }
+import ./layout
+import ./leaves { paint_floating, paint_won }
 import ./ripples { paint_ring, paint_waves }
 import ./scene { Scene }
+import ./scenery { paint_bank, paint_water }
+import ./skipping { paint_aim, paint_flight, paint_squares }
 
 pub fn paint(canvas: HTMLCanvasElement, scene: Scene, seconds: F64) {
   brush = fitted_brush(canvas, seconds) else return
   paint_water(brush)
-  for ring in scene.pond.rings { paint_ring(brush, ring, 0.0) }
-  paint_waves(brush, scene.pond.rings, 1.0)
+  paint_ripples(brush, scene)
   for side in Side.all { paint_bank(brush, side) }
-  if scene.thrower is some(side) and scene.aim is some(throw) { paint_aim(brush, side, throw) }
-  for side in Side.all {
-    paint_squares(brush, side, scene.thrower == side, scene.aim?.row)
+  paint_lines(brush, scene)
+  paint_leaves(brush, scene)
+  if (scene.thrower, scene.throw, scene.flight) is (some(side), some(throw), some(progress)) {
+    paint_flight(brush, side, throw, progress)
+  }
+}
+
+fn paint_ripples(brush: Brush, scene: Scene) {
+  for ring in scene.pond.rings { paint_ring(brush, ring, scene.spread) }
+  paint_waves(brush, scene.pond.rings, 1.0 - scene.spread)
+  if scene.spread > 0.0 { paint_waves(brush, widened(scene.pond.rings), scene.spread) }
+}
+
+fn paint_lines(brush: Brush, scene: Scene) {
+  if (scene.thrower, scene.throw, scene.flight) is (some(side), some(throw), none) {
+    paint_aim(brush, side, throw)
   }
 
+  for side in Side.all {
+    paint_squares(brush, side, scene.thrower == side, scene.throw?.row)
+  }
+}
+
+fn paint_leaves(brush: Brush, scene: Scene) {
+  // Halfway through a step, the old wave has gone from under a leaf and the new one begins.
+  rings = if scene.spread < 0.5 { scene.pond.rings } else { widened(scene.pond.rings) }
+  swell = (2.0 * scene.spread - 1.0).abs()
   for leaf in scene.pond.leaves {
-    if leaf.is_afloat() { paint_leaf(brush, leaf, center_of(leaf.cell), 1.0) }
+    if leaf.is_afloat() { paint_floating(brush, leaf, wave(rings, leaf.cell), swell) }
+  }
+
+  progress = scene.gathering else return
+  for leaf in scene.pond.leaves {
+    capture = leaf.capture else continue
+    if capture.turn == scene.pond.turn { paint_won(brush, leaf, capture.side, progress) }
   }
 }
 

@@ -5,6 +5,9 @@ import ../rules/rings { Ring, favored_by, ring_life, wave }
 import ./brush { Brush, color_of }
 import ./layout { cell_size, center_of }
 
+// How wide a ring is drawn before it has begun to spread.
+pub const splash_radius = 14.0
+
 // Gives each cell a bead for the side that leads there. Where the rings cancel, it has none.
 pub fn paint_waves(brush: Brush, rings: [Ring], opacity: F64) {
   for cell in grid.all_cells() {
@@ -23,7 +26,8 @@ pub fn paint_waves(brush: Brush, rings: [Ring], opacity: F64) {
 pub fn paint_ring(brush: Brush, ring: Ring, spread: F64) {
   age = F64(ring.radius) + spread
   vigor = (1.0 - age / 9.0) * min(F64(ring_life) + 1.0 - age, 1.0)
-  (at, radius, color) = (center_of(ring.center), max(age * cell_size, 14.0), color_of(ring.side))
+  radius = max(age * cell_size, splash_radius)
+  (at, color) = (center_of(ring.center), color_of(ring.side))
   brush.circle(at, radius - 8.0, 22.0, color.at(0.04 * vigor))
   brush.circle(at, radius - 2.0, 9.0, color.at(0.1 * vigor))
   brush.circle(at, radius - 9.0, 1.0, color.at(0.25 * vigor))

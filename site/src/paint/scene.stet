@@ -1,5 +1,24 @@
 // All that one frame of the picture shows.
 import ../rules/pond { Pond }
 import ../rules/stones { Side, Throw }
+import ./timing { Beat, eased }
 
-pub data Scene { pond: Pond, thrower: Side? = none, aim: Throw? = none }
+// `flight`, `spread` and `gathering` each run from 0 to 1, as the stone crosses the water, the
+// rings take their next step, and the leaves that were just won go to the bank.
+pub data Scene {
+  pond: Pond,
+  thrower: Side? = none,
+  throw: Throw? = none,
+  flight: F64? = none,
+  spread: F64 = 0.0,
+  gathering: F64? = none,
+}
+
+pub fn scene_of(beat: Beat, progress: F64) -> Scene {
+  still = Scene { pond: beat.pond(), thrower: beat.turn.before.thrower() }
+  match beat.stage {
+    :skipping => Scene { ..still, throw: beat.turn.throw, flight: progress }
+    :spreading => Scene { ..still, spread: eased(progress) }
+    :gathering => Scene { ..still, gathering: progress }
+  }
+}

@@ -10,6 +10,7 @@ pub type Weight = Int where 3 <= it <= 4
 pub data Capture { side: Side, turn: Int }
 pub data Leaf { key name: Text, cell: Cell, weight: Weight, capture: Capture? = none }
 
+pub fn Leaf.label(self) -> Text { "{@name}{@weight}" }
 pub fn Leaf.is_afloat(self) -> Bool { @capture is none }
 
 // Whom a net wave of this height gives the leaf to.

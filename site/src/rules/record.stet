@@ -4,7 +4,7 @@ import json { Json }
 import ./deal
 import ./game { Game }
 import ./pond { Leaf }
-import ./stones { Throw }
+import ./stones { Side, Throw }
 
 pub data Record { seed: Int, throws: List<Throw> = [] }
 pub Record is Json
@@ -19,6 +19,10 @@ pub fn Turn.leaves_won(self) -> List<Leaf> {
 }
 
 pub fn Record.start(self) -> Game { deal.duel(@seed) }
+
+pub fn Record.name_of(self, side: Side) -> Text {
+  if side == :gold { "Gold" } else { "Violet" }
+}
 
 // Every turn up to the next throw, or to the end of the game.
 pub fn Record.turns(self) -> List<Turn> {

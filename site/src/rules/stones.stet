@@ -40,6 +40,9 @@ pub fn reaches(stride: Stride) -> List<Int> {
   }
 }
 
+// How far from the bank the stone sinks.
+pub fn Throw.range(self) -> Int { reaches(@stride)[@stride - 2] }
+
 // The cells that the stone touches, in order.
 pub fn Throw.touches(self, side: Side) -> List<Cell> {
   spec bank = if side == :gold { -1 } else { grid.columns }

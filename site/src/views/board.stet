@@ -5,6 +5,7 @@ import ../paint/picture { paint }
 import ../paint/scene { Scene }
 import ../rules/stones { Throw }
 import ../state/aim
+import ../state/playback
 import ../state/session
 
 var is_dragging = false
@@ -12,9 +13,12 @@ var is_dragging = false
 fn animate(canvas: HTMLCanvasElement) {
   loop {
     now = await Window.next_frame()
-    scene = Scene { pond: session.game.pond, thrower: session.player, aim: aim.shown }
-    paint(canvas, scene, now / 1000.0)
+    paint(canvas, playback.scene_now() else waiting_scene(), now / 1000.0)
   }
+}
+
+fn waiting_scene() -> Scene {
+  Scene { pond: session.game.pond, thrower: session.player, throw: aim.shown }
 }
 
 fn throw_at(event: PointerEvent) -> Throw? {
