@@ -25,14 +25,39 @@
 .gold { --side: var(--gold) }
 .violet { --side: var(--violet) }
 
-main {
-  max-width: 100rem;
-  margin-inline: auto;
-  padding: 0.75rem 1.25rem 1.25rem;
-}
+p, h1, h2, h3 { margin: 0 }
 
 h1 {
   font-size: 1.6rem;
   font-style: italic;
   font-weight: 400;
+}
+
+.game {
+  display: grid;
+  /* The pond is as wide as it can be while its controls are still on the screen. */
+  grid-template-columns: minmax(0, max(38rem, (100dvh - 17.5rem) * 1.73)) 22rem;
+  justify-content: center;
+  align-items: start;
+  gap: 0.75rem 1.25rem;
+  padding: 0.75rem 1.25rem;
+}
+
+.game > header { grid-column: 1 / -1 }
+.column { display: grid; grid-template-columns: minmax(0, 1fr); gap: 0.6rem }
+
+.panel {
+  display: grid;
+  gap: 0.5rem;
+  padding: 0.75rem 0.9rem;
+  border: 1px solid var(--border);
+  border-radius: 16px;
+  background: var(--card);
+}
+
+.panel > header { display: flex; align-items: baseline; justify-content: space-between }
+.panel h2, dialog h2 { font: 1.35rem var(--font-heading) }
+
+@media (max-width: 1000px) {
+  .game { grid-template-columns: minmax(0, 1fr); padding-inline: 0.6rem }
 }

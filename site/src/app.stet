@@ -1,12 +1,18 @@
 import ./views/board { Board }
 import ./views/controls { Controls }
+import ./views/forecast_panel { ForecastPanel }
 import ./views/scores { Scores }
 
 view Page() {
-  <main class="dark">
-    <h1>"Where the Ripples Meet"</h1>
-    <Scores/>
-    <Board/>
-    <Controls/>
+  <main class="game dark">
+    <header><h1>"Where the Ripples Meet"</h1></header>
+    <div class="column">
+      <Scores/>
+      <Board/>
+      <Controls/>
+    </div>
+    <div class="column">
+      <ForecastPanel/>
+    </div>
   </main>
 }

@@ -29,12 +29,8 @@ test "a click chooses a line, a drag moves it, and hovering then leaves it alone
   expect pressed(tab) == ["3", "3"]
 }
 
-// B3 is at column 4 of row 2. Gold's first stone starts two rings four cells from it, Violet's
-// stays far off, and Gold's second starts a ring two cells from it.
-const gold_about_to_win_b = `{"seed": 1, "throws": [{"row": 6, "stride": 3}, {"row": 8, "stride": 3}, {"row": 0, "stride": 3}]}`
-
 test "a leaf leaves the water and joins the score once the rings have reached it" {
-  tab = open_game(gold_about_to_win_b)
+  tab = open_game(helpers.gold_about_to_win_b)
   expect painted_row(tab, 2)[4] == 'L'
   start_throw(tab, 9, 3)
   expect tab.texts(css(".points")) == ["0", "0"] and tab.is_visible("Turn 4")

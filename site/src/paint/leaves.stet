@@ -1,6 +1,7 @@
 // The floating leaves.
 import browser
 import math { tau }
+import ../rules/forecast { Meeting }
 import ../rules/pond { Leaf }
 import ../rules/rings { favored_by }
 import ../rules/stones { Side }
@@ -18,6 +19,18 @@ pub fn paint_floating(brush: Brush, leaf: Leaf, net: Int, swell: F64) {
     badge = Point { x: 24.0, y: 20.0 }
     brush.slab(badge, 30.0, 20.0, 10.0, ink.at(0.85 * swell))
     brush.write(signed(net), badge, 14, color.at(swell))
+  })
+}
+
+// Marks a leaf that's due to be won, and says when.
+pub fn paint_meeting(brush: Brush, meeting: Meeting) {
+  (at, color) = (center_of(meeting.leaf.cell), color_of(meeting.side))
+  brush.glow(at, 66.0, color, 0.4 + 0.12 * (brush.seconds * 3.0).sin())
+  brush.circle(at, 36.0, 4.0, color.at(1.0))
+  brush.level(at, () => {
+    tag = Point { y: -42.0 }
+    brush.slab(tag, 76.0, 22.0, 11.0, color.at(1.0))
+    brush.write("turn {meeting.turn}", tag, 15, ink.at(1.0))
   })
 }
 

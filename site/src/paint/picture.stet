@@ -4,7 +4,7 @@ import ../rules/rings { wave, widened }
 import ../rules/stones { Side }
 import ./brush { Brush }
 import ./layout
-import ./leaves { paint_floating, paint_won }
+import ./leaves { paint_floating, paint_meeting, paint_won }
 import ./ripples { paint_ring, paint_waves }
 import ./scene { Scene }
 import ./scenery { paint_bank, paint_water }
@@ -39,6 +39,10 @@ fn paint_lines(brush: Brush, scene: Scene) {
 }
 
 fn paint_leaves(brush: Brush, scene: Scene) {
+  for meeting in scene.meetings {
+    if meeting.turn >= scene.pond.turn { paint_meeting(brush, meeting) }
+  }
+
   // Halfway through a step, the old wave has gone from under a leaf and the new one begins.
   rings = if scene.spread < 0.5 { scene.pond.rings } else { widened(scene.pond.rings) }
   swell = (2.0 * scene.spread - 1.0).abs()

@@ -1,4 +1,5 @@
 // All that one frame of the picture shows.
+import ../rules/forecast { Meeting }
 import ../rules/pond { Pond }
 import ../rules/stones { Side, Throw }
 import ./timing { Beat, eased }
@@ -7,6 +8,7 @@ import ./timing { Beat, eased }
 // rings take their next step, and the leaves that were just won go to the bank.
 pub data Scene {
   pond: Pond,
+  meetings: List<Meeting> = [],
   thrower: Side? = none,
   throw: Throw? = none,
   flight: F64? = none,

@@ -48,6 +48,11 @@ pub fn forecast(pond: Pond) -> List<Outlook> {
 
 pub data Meeting { leaf: Leaf, side: Side, turn: Int }
 
+// Whether the same side still gets this leaf in another schedule, on any turn.
+pub fn Meeting.is_kept_in(self, meetings: [Meeting]) -> Bool {
+  meetings.any(other => other.leaf == @leaf and other.side == @side)
+}
+
 // The captures that are still to come, soonest first.
 pub fn schedule(outlooks: [Outlook]) -> List<Meeting> {
   var meetings = List<Meeting>()

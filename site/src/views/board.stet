@@ -5,6 +5,7 @@ import ../paint/picture { paint }
 import ../paint/scene { Scene }
 import ../rules/stones { Throw }
 import ../state/aim
+import ../state/future
 import ../state/playback
 import ../state/session
 
@@ -13,7 +14,8 @@ var is_dragging = false
 fn animate(canvas: HTMLCanvasElement) {
   loop {
     now = await Window.next_frame()
-    paint(canvas, playback.scene_now() else waiting_scene(), now / 1000.0)
+    scene = playback.scene_now() else waiting_scene()
+    paint(canvas, Scene { ..scene, meetings: future.meetings }, now / 1000.0)
   }
 }
 

@@ -1,0 +1,91 @@
+// The net wave under each leaf on each coming turn, and the meetings that this makes.
+import fields
+import extra/data_table
+import ../rules/forecast { Meeting }
+import ../rules/rings { favored_by, ring_life }
+import ../state/future
+import ../state/session
+import ../words
+import ./leaf_chip { LeafChip }
+
+// A row names its leaf by its place in the forecast.
+data LeafRow { index: Int }
+LeafRow is fields.Fields
+
+live rows = List
+  .filled_by(future.outlooks.size, index => LeafRow { index })
+  .filter(row => future.outlooks[row.index].leaf.is_afloat())
+
+// A turn's column has for its field the number of turns ahead that it is.
+live columns = [data_table.column("leaf", "Leaf", has_data: false)]
+  + List.filled_by(ring_life, i => {
+    data_table.column("{i + 1}", "{future.pond.turn + i + 1}", has_data: false)
+  })
+
+pub view ForecastPanel() {
+  live table = data_table.table(@rows, row => "{row.index}", @columns)
+
+  <section class="panel forecast {(session.player else :gold).name}">
+    <header>
+      <h2>"Forecast"</h2>
+      <p class="basis" class.trial={future.is_trying_a_line}>
+        if future.is_trying_a_line { "with this throw" } else { "if nobody throws again" }
+      </p>
+    </header>
+    <data_table.Table
+      table={@table}
+      label="Net wave under each leaf, by turn"
+      empty="Every leaf has been taken."
+      cards={false}
+    >
+      view cell(row, field) {
+        outlook = future.outlooks.get(row.index) else return
+        if field.to_int() is some(ahead) {
+          <Wave index={row.index} ahead={ahead}/>
+        } else {
+          <LeafChip leaf={outlook.leaf}/>
+        }
+      }
+    </data_table.Table>
+    <ul class="meetings" aria-label="Meetings">
+      for meeting in future.meetings key meeting.leaf.name {
+        <Appointment meeting={meeting} is_spoiled={false}/>
+      }
+      for meeting in future.spoiled key meeting.leaf.name {
+        <Appointment meeting={meeting} is_spoiled={true}/>
+      }
+      if future.meetings.is_empty() and future.spoiled.is_empty() {
+        <li class="muted">"No meeting is strong enough to lift a leaf."</li>
+      }
+    </ul>
+  </section>
+}
+
+view Wave(index: Int, ahead: Int) {
+  outlook = future.outlooks.get(index) else return
+  swell = outlook.swells[ahead - 1]
+  turn = future.pond.turn + ahead
+
+  <span
+    class="wave"
+    class.gold={favored_by(swell.net()) == :gold}
+    class.violet={favored_by(swell.net()) == :violet}
+    class.close={swell.net().abs() >= outlook.leaf.weight - 1}
+    class.lifts={outlook.capture?.turn == turn}
+    class.too-late={outlook.capture is some(capture) and capture.turn < turn}
+    class.changed={swell != future.standing_outlooks[index].swells[ahead - 1]}
+    data-tip={words.swell(swell)}
+  >
+    if swell.is_calm() { "·" } else { {words.signed(swell.net())} }
+  </span>
+}
+
+view Appointment(meeting: Meeting, is_spoiled: Bool) {
+  <li class={meeting.side.name} class.spoiled={is_spoiled}>
+    <strong>
+      if is_spoiled { "Stopped " } else { "Turn {meeting.turn} " }
+    </strong>
+    <span class="taker">{words.doing(session.record, meeting.side, "take")} " "</span>
+    <LeafChip leaf={meeting.leaf}/>
+  </li>
+}

@@ -1,0 +1,49 @@
+import test_tabs { css, wait }
+import ../helpers { open_game, point_at_cell }
+
+with test_tabs
+
+// Seed 1 has A at (2, 6), B (4, 2), C (4, 4), D (4, 8), E (6, 7), F (7, 1), G (9, 0), H (9, 4),
+// J (9, 6) and K (11, 2). The figures below were worked out by hand from those.
+
+test "the table has the net wave under every leaf, on every turn" {
+  // Gold's rings are round (2, 4) and (4, 4) with radius 2, and Violet's round (9, 4) and (11, 4).
+  tab = open_game(`{"seed": 1, "throws": [{"row": 4, "stride": 3}, {"row": 4, "stride": 3}]}`)
+  expect tab.texts(css("thead tr")) == ["Leaf 3 4 5 6 7 8"]
+  expect tab.texts(css("tbody tr")) == [
+    "A3 +1 · · · · ·",
+    "B3 +1 · · −1 · ·",
+    "C4 · · · −1 · ·",
+    "D3 · +2 · · −1 ·",
+    "E3 · +1 0 · −1 ·",
+    "F3 · +1 −1 0 · ·",
+    "G3 · · −2 +1 · ·",
+    "H4 −1 · +1 · · ·",
+    "J3 −1 −1 +1 · · ·",
+    "K3 −1 −1 · · · ·",
+  ]
+  expect tab.texts(css(".meetings li")) == ["No meeting is strong enough to lift a leaf."]
+}
+
+test "a line under the mouse shows what it would cancel, until the mouse leaves" {
+  tab = open_game(helpers.gold_about_to_win_b)
+  expect tab.texts(css(".meetings li")) == ["Turn 4 Gold takes B3"]
+  expect tab.texts(css(".lifts")) == ["+3"]
+
+  // This stone sinks at (5, 2), beside B.
+  point_at_cell(tab, 5, 2)
+  expect tab.is_visible("with this throw") and tab.count(css(".changed")) > 0
+  expect tab.texts(css(".spoiled")) == ["Stopped Gold takes B3"]
+
+  tab.hover(css("h1"))
+  expect tab.is_visible("if nobody throws again") and tab.count(css(".changed")) == 0
+  expect tab.texts(css(".meetings li")) == ["Turn 4 Gold takes B3"]
+}
+
+test "a leaf with a meeting has a halo in its winner's color" {
+  tab = open_game(helpers.gold_about_to_win_b)
+  wait(500ms)
+  expect helpers.color_near(tab, 4, 2, down: 36.0)
+    is test_tabs.TestColor { r: 255, g: 201, b: 92, .. }
+  expect helpers.color_near(tab, 11, 2, down: 36.0).r < 100
+}
