@@ -1,3 +1,4 @@
+import widgets/tooltips
 import ./views/board { Board }
 import ./views/controls { Controls }
 import ./views/forecast_panel { ForecastPanel }
@@ -14,5 +15,6 @@ view Page() {
     <div class="column">
       <ForecastPanel/>
     </div>
+    <tooltips.Tooltips delay={700ms}/>
   </main>
 }

@@ -2,7 +2,7 @@
 import browser
 import ../rules/rings { wave, widened }
 import ../rules/stones { Side }
-import ./brush { Brush }
+import ./brush { Brush, foam }
 import ./layout
 import ./leaves { paint_floating, paint_meeting, paint_won }
 import ./ripples { paint_ring, paint_waves }
@@ -20,10 +20,24 @@ pub fn paint(canvas: HTMLCanvasElement, scene: Scene, seconds: F64) {
   if (scene.thrower, scene.throw, scene.flight) is (some(side), some(throw), some(progress)) {
     paint_flight(brush, side, throw, progress)
   }
+
+  if scene.is_forecast { paint_forecast_frame(brush) }
+}
+
+// A pale frame says that this hasn't happened yet.
+fn paint_forecast_frame(brush: Brush) {
+  brush.pen.begin_path()
+  brush.pen.round_rect(0, 0, layout.width, layout.height, 20)
+  brush.stroke(8.0, foam.at(0.85))
 }
 
 fn paint_ripples(brush: Brush, scene: Scene) {
-  for ring in scene.pond.rings { paint_ring(brush, ring, scene.spread) }
+  for ring in scene.pond.rings {
+    is_dimmed = scene.focus is some(cell) and not ring.is_under(cell)
+    paint_ring(brush, ring, scene.spread, if is_dimmed { 0.15 } else { 1.0 })
+  }
+
+  if scene.focus is not none { return }
   paint_waves(brush, scene.pond.rings, 1.0 - scene.spread)
   if scene.spread > 0.0 { paint_waves(brush, widened(scene.pond.rings), scene.spread) }
 }
@@ -47,7 +61,11 @@ fn paint_leaves(brush: Brush, scene: Scene) {
   rings = if scene.spread < 0.5 { scene.pond.rings } else { widened(scene.pond.rings) }
   swell = (2.0 * scene.spread - 1.0).abs()
   for leaf in scene.pond.leaves {
-    if leaf.is_afloat() { paint_floating(brush, leaf, wave(rings, leaf.cell), swell) }
+    // In a forecast, a leaf is still shown on the turn of its meeting.
+    is_due = scene.meetings.any(
+      meeting => meeting.leaf.cell == leaf.cell and meeting.turn == scene.pond.turn
+    )
+    if leaf.is_afloat() or is_due { paint_floating(brush, leaf, wave(rings, leaf.cell), swell) }
   }
 
   progress = scene.gathering else return

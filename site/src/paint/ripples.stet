@@ -23,9 +23,9 @@ pub fn paint_waves(brush: Brush, rings: [Ring], opacity: F64) {
 }
 
 // `spread` is how far the ring has got through its next step.
-pub fn paint_ring(brush: Brush, ring: Ring, spread: F64) {
+pub fn paint_ring(brush: Brush, ring: Ring, spread: F64, brightness: F64) {
   age = F64(ring.radius) + spread
-  vigor = (1.0 - age / 9.0) * min(F64(ring_life) + 1.0 - age, 1.0)
+  vigor = brightness * (1.0 - age / 10.0) * min(F64(ring_life) + 1.0 - age, 1.0)
   radius = max(age * cell_size, splash_radius)
   (at, color) = (center_of(ring.center), color_of(ring.side))
   brush.circle(at, radius - 8.0, 22.0, color.at(0.04 * vigor))

@@ -1,5 +1,6 @@
 // All that one frame of the picture shows.
 import ../rules/forecast { Meeting }
+import ../rules/grid { Cell }
 import ../rules/pond { Pond }
 import ../rules/stones { Side, Throw }
 import ./timing { Beat, eased }
@@ -14,6 +15,9 @@ pub data Scene {
   flight: F64? = none,
   spread: F64 = 0.0,
   gathering: F64? = none,
+  is_forecast: Bool = false,
+  // The rings that aren't under this cell are dimmed.
+  focus: Cell? = none,
 }
 
 pub fn scene_of(beat: Beat, progress: F64) -> Scene {

@@ -3,6 +3,7 @@ import storage
 import ../rules/record { Record }
 import ../rules/stones { Side }
 import ./aim
+import ./look_ahead
 import ./playback
 
 var first_seed = new_seed()
@@ -44,5 +45,6 @@ fn replace_record(next: Record) {
 // Drops whatever belonged to the game as it was.
 fn settle() {
   aim.clear()
+  look_ahead.clear()
   playback.stop()
 }

@@ -6,21 +6,26 @@ import ../paint/scene { Scene }
 import ../rules/stones { Throw }
 import ../state/aim
 import ../state/future
+import ../state/look_ahead
 import ../state/playback
 import ../state/session
 
 var is_dragging = false
 
 fn animate(canvas: HTMLCanvasElement) {
+  var last_frame = 0.0
   loop {
-    now = await Window.next_frame()
-    scene = playback.scene_now() else waiting_scene()
-    paint(canvas, Scene { ..scene, meetings: future.meetings }, now / 1000.0)
+    seconds = (await Window.next_frame()) / 1000.0
+    look_ahead.glide(max(seconds - last_frame, 0.0))
+    last_frame = seconds
+    paint(canvas, current_scene(), seconds)
   }
 }
 
-fn waiting_scene() -> Scene {
-  Scene { pond: session.game.pond, thrower: session.player, throw: aim.shown }
+fn current_scene() -> Scene {
+  waiting = Scene { pond: session.game.pond, thrower: session.player, throw: aim.shown }
+  scene = playback.scene_now() else look_ahead.applied_to(waiting)
+  Scene { ..scene, meetings: future.meetings }
 }
 
 fn throw_at(event: PointerEvent) -> Throw? {

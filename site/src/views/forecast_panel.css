@@ -37,3 +37,7 @@
 .meetings strong { min-width: 4.2rem; color: var(--side) }
 .spoiled strong { color: var(--foreground) }
 .spoiled .taker { color: var(--muted-foreground); text-decoration: line-through }
+
+/* The slider's stops line up with the table's seven columns. */
+.look-ahead { gap: 0; justify-items: center; margin: 0 }
+.look-ahead input { width: calc(100% * 6 / 7 + 1rem); margin: 0; accent-color: var(--foreground) }

@@ -4,6 +4,7 @@ import extra/data_table
 import ../rules/forecast { Meeting }
 import ../rules/rings { favored_by, ring_life }
 import ../state/future
+import ../state/look_ahead { Peek }
 import ../state/session
 import ../words
 import ./leaf_chip { LeafChip }
@@ -17,7 +18,7 @@ live rows = List
   .filter(row => future.outlooks[row.index].leaf.is_afloat())
 
 // A turn's column has for its field the number of turns ahead that it is.
-live columns = [data_table.column("leaf", "Leaf", has_data: false)]
+live columns = [data_table.column("leaf", "Turn", has_data: false)]
   + List.filled_by(ring_life, i => {
     data_table.column("{i + 1}", "{future.pond.turn + i + 1}", has_data: false)
   })
@@ -47,17 +48,8 @@ pub view ForecastPanel() {
         }
       }
     </data_table.Table>
-    <ul class="meetings" aria-label="Meetings">
-      for meeting in future.meetings key meeting.leaf.name {
-        <Appointment meeting={meeting} is_spoiled={false}/>
-      }
-      for meeting in future.spoiled key meeting.leaf.name {
-        <Appointment meeting={meeting} is_spoiled={true}/>
-      }
-      if future.meetings.is_empty() and future.spoiled.is_empty() {
-        <li class="muted">"No meeting is strong enough to lift a leaf."</li>
-      }
-    </ul>
+    <LookAhead/>
+    <Meetings/>
   </section>
 }
 
@@ -75,9 +67,46 @@ view Wave(index: Int, ahead: Int) {
     class.too-late={outlook.capture is some(capture) and capture.turn < turn}
     class.changed={swell != future.standing_outlooks[index].swells[ahead - 1]}
     data-tip={words.swell(swell)}
+    on.pointerenter={look_ahead.peek_at(Peek { cell: outlook.leaf.cell, ahead })}
+    on.pointerleave={look_ahead.peek_at(none)}
   >
     if swell.is_calm() { "·" } else { {words.signed(swell.net())} }
   </span>
+}
+
+view LookAhead() {
+  <label class="look-ahead">
+    <input
+      type="range"
+      min="0"
+      max={ring_life}
+      aria-label="Look ahead"
+      disabled={session.player is none}
+      value={look_ahead.slider}
+      on.input={look_ahead.slide_to(value)}
+    />
+    <small>
+      if look_ahead.slider == 0 {
+        "Slide to watch the coming turns on the pond."
+      } else {
+        "The pond as it will be after turn {future.pond.turn + look_ahead.slider}."
+      }
+    </small>
+  </label>
+}
+
+view Meetings() {
+  <ul class="meetings" aria-label="Meetings">
+    for meeting in future.meetings key meeting.leaf.name {
+      <Appointment meeting={meeting} is_spoiled={false}/>
+    }
+    for meeting in future.spoiled key meeting.leaf.name {
+      <Appointment meeting={meeting} is_spoiled={true}/>
+    }
+    if future.meetings.is_empty() and future.spoiled.is_empty() {
+      <li class="muted">"No meeting is strong enough to lift a leaf."</li>
+    }
+  </ul>
 }
 
 view Appointment(meeting: Meeting, is_spoiled: Bool) {

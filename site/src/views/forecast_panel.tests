@@ -1,5 +1,5 @@
 import test_tabs { css, wait }
-import ../helpers { open_game, point_at_cell }
+import ../helpers { open_game, painted_row, play, point_at_cell }
 
 with test_tabs
 
@@ -9,7 +9,7 @@ with test_tabs
 test "the table has the net wave under every leaf, on every turn" {
   // Gold's rings are round (2, 4) and (4, 4) with radius 2, and Violet's round (9, 4) and (11, 4).
   tab = open_game(`{"seed": 1, "throws": [{"row": 4, "stride": 3}, {"row": 4, "stride": 3}]}`)
-  expect tab.texts(css("thead tr")) == ["Leaf 3 4 5 6 7 8"]
+  expect tab.texts(css("thead tr")) == ["Turn 3 4 5 6 7 8"]
   expect tab.texts(css("tbody tr")) == [
     "A3 +1 · · · · ·",
     "B3 +1 · · −1 · ·",
@@ -46,4 +46,19 @@ test "a leaf with a meeting has a halo in its winner's color" {
   expect helpers.color_near(tab, 4, 2, down: 36.0)
     is test_tabs.TestColor { r: 255, g: 201, b: 92, .. }
   expect helpers.color_near(tab, 11, 2, down: 36.0).r < 100
+}
+
+test "looking ahead paints the rings where they will be, and a throw goes back to the present" {
+  tab = open_game(`{"seed": 1, "throws": [{"row": 0, "stride": 3}]}`)
+  tab.type("Look ahead", "2")
+  wait(1s)
+  expect painted_row(tab, 0) == ".g...g.g.L...."
+  expect tab.is_visible("The pond as it will be after turn 3.") and tab.is_visible("Turn 2")
+
+  tab.hover(css("tbody tr:first-child > :last-child .wave"))
+  wait(1s)
+  expect painted_row(tab, 0) == ".........L...."
+
+  play(tab, 1, 3)
+  expect tab.value("Look ahead") == "0" and painted_row(tab, 0) == "g.g.g.g.vLv.v."
 }
