@@ -11,11 +11,15 @@
   --foreground: #e9f1ec;
   --card: #0e252b;
   --popover: #112b32;
+  --sidebar: #0e252b;
+  --secondary: #15333a;
+  --input: #5b8189;
   --muted: #15333a;
   --accent: #1b3e46;
   --muted-foreground: #9db8b6;
   --border: #20434a;
   --primary: var(--gold);
+  --primary-text: var(--gold);
   --primary-foreground: var(--ink);
   --radius: 10px;
   --font-heading: "Iowan Old Style", "Palatino Linotype", Palatino, Georgia, serif;

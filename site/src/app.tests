@@ -3,7 +3,7 @@ import ./helpers { click_cell, open_game, painted_row, play, point_at_cell, pres
 
 with test_tabs
 
-const friends = `{"seed": 1}`
+const friends = `{"mode": "friends", "seed": 1}`
 
 test "a stone's rings are painted where the rules put them, and are there after a reload" {
   tab = open_game(friends)
@@ -49,4 +49,13 @@ test "nothing can be thrown while a stone is in the air, and a reload doesn't lo
   tab.reload()
   expect tab.is_visible("Turn 2") and tab.is_enabled("Square 1")
   expect (tab.count(css(".gold .stone")), tab.count(css(".violet .stone"))) == (9, 10)
+}
+
+test "a first visit is a duel, in which the rival answers and the turn comes back" {
+  tab = open_tab("/")
+  tab.set_frame_rate(2)
+  expect tab.texts(css(".score h2")) == ["You", "Duckling"]
+  play(tab, 5, 4)
+  expect tab.is_visible("Turn 3") and tab.is_enabled("Square 1")
+  expect (tab.count(css(".gold .stone")), tab.count(css(".violet .stone"))) == (9, 9)
 }

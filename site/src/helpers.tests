@@ -2,7 +2,7 @@ import test_tabs { BrowserTab, TestColor, css, open_blank_tab, wait }
 
 // B3 is at column 4 of row 2. Gold's first stone starts two rings four cells from it, Violet's
 // stays far off, and Gold's second starts a ring two cells from it.
-pub const gold_about_to_win_b = `{"seed": 1, "throws": [{"row": 6, "stride": 3}, {"row": 8, "stride": 3}, {"row": 0, "stride": 3}]}`
+pub const gold_about_to_win_b = `{"mode": "friends", "seed": 1, "throws": [{"row": 6, "stride": 3}, {"row": 8, "stride": 3}, {"row": 0, "stride": 3}]}`
 
 // Opens the page with a saved game, and with few frames so that waiting is cheap.
 pub fn open_game(saved: Str) -> BrowserTab {

@@ -12,5 +12,8 @@ pub fn swell(rings: Swell) -> Text {
   "{rings.gold.with_noun("gold ring", "gold rings")} and {rings.violet} violet"
 }
 
-// A side's name and a verb that agrees with it, as in "Gold takes".
-pub fn doing(record: Record, side: Side, verb: Str) -> Text { "{record.name_of(side)} {verb}s" }
+// A side's name and a verb that agrees with it, as in "Otter takes" or "You take".
+pub fn doing(record: Record, side: Side, verb: Str) -> Text {
+  ending = if record.is_you(side) { "" } else { "s" }
+  "{record.name_of(side)} {verb}{ending}"
+}

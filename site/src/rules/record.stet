@@ -4,9 +4,14 @@ import json { Json }
 import ./deal
 import ./game { Game }
 import ./pond { Leaf }
+import ./rivals { Rival }
 import ./stones { Side, Throw }
 
-pub data Record { seed: Int, throws: List<Throw> = [] }
+// Against the computer, the person at the screen is always Gold.
+pub type Mode = duel(Rival) | friends
+pub Mode is Json
+
+pub data Record { mode: Mode, seed: Int, throws: List<Throw> = [] }
 pub Record is Json
 
 // A turn has no throw once the stones have run out.
@@ -20,8 +25,21 @@ pub fn Turn.leaves_won(self) -> List<Leaf> {
 
 pub fn Record.start(self) -> Game { deal.duel(@seed) }
 
+pub fn Record.is_you(self, side: Side) -> Bool { side == :gold and @mode != :friends }
+
 pub fn Record.name_of(self, side: Side) -> Text {
+  if @is_you(side) { return "You" }
+  if @mode is :duel(rival) { return rival.title }
   if side == :gold { "Gold" } else { "Violet" }
+}
+
+// The computer's throw, if this turn is the computer's.
+fn Record.reply(self, game: Game) -> Throw? {
+  if game.thrower() != :violet { return none }
+  match @mode {
+    :duel(rival) => rival.choose(game, :violet, @seed)
+    :friends => none
+  }
 }
 
 // Every turn up to the next throw, or to the end of the game.
@@ -40,7 +58,14 @@ pub fn Record.turns(self) -> List<Turn> {
 
 pub fn Record.game(self) -> Game { @turns().last()?.after else @start() }
 
+// Adds any throws that the computer is due to make.
+pub fn Record.answered(take self) -> Record {
+  while @reply(@game()) is some(throw) { @throws.push(throw) }
+  self
+}
+
+// Adds a person's throw, and the computer's answer to it.
 pub fn Record.with_throw(self, throw: Throw) -> Record {
   if @game().thrower() is none { return self }
-  Record { ..self, throws: @throws + [throw] }
+  Record { ..self, throws: @throws + [throw] }.answered()
 }

@@ -1,9 +1,15 @@
 test "any throws make a game that ends" (seed: Int, throws: [Throw; 24]) {
-  var record = Record { seed }
+  var record = Record { mode: :friends, seed }
   for throw in throws { record = record.with_throw(throw) }
   expect record.game().is_over() and record.throws.size <= 20
-  expect Record { seed, throws }.game() == record.game()
+  expect Record { mode: :friends, seed, throws }.game() == record.game()
 
   // The game never ends while the water still has a leaf to give.
   expect record.game().pond.after(7).leaves == record.game().pond.leaves
+}
+
+test "the computer answers each throw, and always in the same way" (seed: Int, throw: Throw) {
+  start = Record { mode: :duel(:duckling), seed }
+  expect start.with_throw(throw).throws.size == 2
+  expect start.with_throw(throw) == Record { ..start, throws: [throw] }.answered()
 }

@@ -8,9 +8,13 @@ import ./playback
 
 var first_seed = new_seed()
 
-live saved = storage.slot("game", Record { seed: @first_seed }, on.outside_change: settle())
+live saved = storage.slot(
+  "game",
+  Record { mode: :duel(:duckling), seed: @first_seed },
+  on.outside_change: settle(),
+)
 
-pub live record = @saved.value
+pub live record = @saved.value.answered()
 live turns = @record.turns()
 
 // The game as the screen has it, which is behind the record while a turn is being shown.

@@ -8,7 +8,9 @@ with test_tabs
 
 test "the table has the net wave under every leaf, on every turn" {
   // Gold's rings are round (2, 4) and (4, 4) with radius 2, and Violet's round (9, 4) and (11, 4).
-  tab = open_game(`{"seed": 1, "throws": [{"row": 4, "stride": 3}, {"row": 4, "stride": 3}]}`)
+  tab = open_game(
+    `{"mode": "friends", "seed": 1, "throws": [{"row": 4, "stride": 3}, {"row": 4, "stride": 3}]}`
+  )
   expect tab.texts(css("thead tr")) == ["Turn 3 4 5 6 7 8"]
   expect tab.texts(css("tbody tr")) == [
     "A3 +1 · · · · ·",
@@ -49,7 +51,7 @@ test "a leaf with a meeting has a halo in its winner's color" {
 }
 
 test "looking ahead paints the rings where they will be, and a throw goes back to the present" {
-  tab = open_game(`{"seed": 1, "throws": [{"row": 0, "stride": 3}]}`)
+  tab = open_game(`{"mode": "friends", "seed": 1, "throws": [{"row": 0, "stride": 3}]}`)
   tab.type("Look ahead", "2")
   wait(1s)
   expect painted_row(tab, 0) == ".g...g.g.L...."
