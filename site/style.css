@@ -47,7 +47,7 @@ h1 {
   padding: 0.75rem 1.25rem;
 }
 
-.game > header { grid-column: 1 / -1 }
+.game > header { grid-column: 1 / -1; justify-content: space-between }
 .column { display: grid; grid-template-columns: minmax(0, 1fr); gap: 0.6rem }
 
 .panel {
@@ -65,3 +65,12 @@ h1 {
 @media (max-width: 1000px) {
   .game { grid-template-columns: minmax(0, 1fr); padding-inline: 0.6rem }
 }
+
+.stage { display: grid; grid-template-columns: minmax(0, 1fr) }
+.stage > * { grid-area: 1 / 1 }
+
+button:not(.primary, .ghost) { border-color: var(--border); background: var(--muted) }
+button:not(.primary, .ghost, :disabled):hover { background: var(--accent) }
+
+dialog { width: min(38rem, 100vw - 1.5rem) }
+dialog h3 { margin-block: 1rem 0.4rem; color: var(--muted-foreground); font-size: 0.85rem }

@@ -65,3 +65,8 @@ pub fn play(tab: BrowserTab, square: Int, stride: Int) {
 }
 
 pub fn pressed(tab: BrowserTab) -> List<Text> { tab.texts(css(".controls [aria-pressed=true]")) }
+
+pub fn start_game(tab: BrowserTab, title: Str) {
+  tab.click("New game")
+  tab.click(css(".choice", showing: title))
+}

@@ -1,6 +1,8 @@
 // How the page puts things into words.
-import ./rules/forecast { Swell }
-import ./rules/record { Record }
+import ./paint/timing { Beat }
+import ./rules/forecast { Meeting, Swell, forecast, schedule }
+import ./rules/game { Game }
+import ./rules/record { Record, Turn }
 import ./rules/stones { Side }
 
 pub fn signed(net: Int) -> Text {
@@ -16,4 +18,79 @@ pub fn swell(rings: Swell) -> Text {
 pub fn doing(record: Record, side: Side, verb: Str) -> Text {
   ending = if record.is_you(side) { "" } else { "s" }
   "{record.name_of(side)} {verb}{ending}"
+}
+
+fn listed(items: [Text]) -> Text {
+  if items.size <= 1 { return items.join("") }
+  "{items[..items.size - 1].join(", ")} and {items[items.size - 1]}"
+}
+
+fn leaves_in(meetings: [Meeting]) -> Text { listed(meetings.map(meeting => meeting.leaf.label())) }
+
+fn captures(record: Record, turn: Turn) -> List<Text> {
+  Side.all.filter_map(side => {
+    won = turn.leaves_won().filter(leaf => leaf.capture?.side == side)
+    if won.is_empty() { return none }
+    "{doing(record, side, "take")} {listed(won.map(leaf => leaf.label()))}."
+  })
+}
+
+// What a throw changed in the schedule.
+fn consequences(record: Record, turn: Turn) -> List<Text> {
+  before = schedule(forecast(turn.before.pond))
+  after = schedule(forecast(turn.before.splashed(turn.throw)))
+  stopped = before.filter(meeting => not meeting.is_kept_in(after))
+  made = after.filter(meeting => meeting.turn > turn.number() and not meeting.is_kept_in(before))
+
+  var sentences = List<Text>()
+  if not stopped.is_empty() {
+    sentences.push("That stops the wave at {leaves_in(stopped)}.")
+  }
+
+  for meeting in made {
+    winner = if record.is_you(meeting.side) { "you" } else { record.name_of(meeting.side) }
+    sentences.push("{meeting.leaf.label()} is lined up for {winner} on turn {meeting.turn}.")
+  }
+
+  sentences
+}
+
+pub fn story(record: Record, turn: Turn) -> Text {
+  opening = if (turn.before.thrower(), turn.throw) is (some(side), some(throw)) {
+    "{doing(record, side, "throw")} from square {throw.row + 1}, stride {throw.stride}."
+  } else {
+    "The rings roll on."
+  }
+
+  ([opening] + consequences(record, turn) + captures(record, turn)).join(" ")
+}
+
+pub fn happening(record: Record, beat: Beat) -> Text {
+  if beat.stage == :gathering { return captures(record, beat.turn).join(" ") }
+  side = beat.turn.before.thrower() else return "The stones are gone, and the rings roll on…"
+  "{doing(record, side, "throw")}…"
+}
+
+// What the player should be thinking about, given the meetings that are due.
+pub fn prompt(record: Record, game: Game, meetings: [Meeting]) -> Text {
+  side = game.thrower() else return "{verdict(record, game)}. {final_score(record, game)}"
+  whose = if record.is_you(side) { "Your" } else { "{record.name_of(side)}'s" }
+  threats = meetings.filter(meeting => meeting.side != side)
+  advice = if not threats.is_empty() {
+    "{record.name_of(side.other())} will take {leaves_in(threats)} unless you cancel the wave."
+  } else if game.pond.turn < 2 {
+    "Point across the pond to choose a line, and then throw."
+  } else {
+    "Try some lines. A leaf lights up when rings will meet under it strongly enough."
+  }
+
+  "{whose} turn. {advice}"
+}
+
+pub fn verdict(record: Record, game: Game) -> Text {
+  if game.leader() is some(side) { doing(record, side, "win") } else { "A draw" }
+}
+
+pub fn final_score(record: Record, game: Game) -> Text {
+  Side.all.map(side => "{record.name_of(side)} {game.pond.score(side)}").join(", ") + "."
 }

@@ -58,6 +58,15 @@ pub fn Record.turns(self) -> List<Turn> {
 
 pub fn Record.game(self) -> Game { @turns().last()?.after else @start() }
 
+// Whether the person at the screen has beaten the computer.
+pub fn Record.is_won(self) -> Bool {
+  game = @game()
+  game.is_over() and match @mode {
+    :duel(_) => game.leader() == :gold
+    :friends => false
+  }
+}
+
 // Adds any throws that the computer is due to make.
 pub fn Record.answered(take self) -> Record {
   while @reply(@game()) is some(throw) { @throws.push(throw) }

@@ -1,6 +1,6 @@
 // The game that's being played. It's saved after each throw, and is the same in every tab.
 import storage
-import ../rules/record { Record }
+import ../rules/record { Mode, Record }
 import ../rules/stones { Side }
 import ./aim
 import ./look_ahead
@@ -14,6 +14,9 @@ live saved = storage.slot(
   on.outside_change: settle(),
 )
 
+live saved_wins = storage.slot("wins", List<Mode>())
+
+pub live wins = @saved_wins.value
 pub live record = @saved.value.answered()
 live turns = @record.turns()
 
@@ -22,6 +25,10 @@ pub live game = match playback.beat {
   some(beat) => if beat.stage == :gathering { beat.turn.after } else { beat.turn.before }
   none => @turns.last()?.after else @record.start()
 }
+
+pub live shown_turns = @turns.first_items(@game.pond.turn).list()
+pub live is_finished = playback.beat is none and @game.is_over()
+pub live is_under_way = not @record.throws.is_empty() and not @game.is_over()
 
 // The side that the person at the screen may throw for now.
 pub live player: Side? = if playback.beat is none { @game.thrower() } else { none }
@@ -33,12 +40,19 @@ pub fn stones_left(side: Side) -> Int { (playback.beat?.turn.after else @game).s
 
 fn new_seed() -> Int { Random.below(1_000_000_000) }
 
+pub fn start(mode: Mode) { replace_record(Record { mode, seed: new_seed() }) }
+
 pub fn throw_stone() {
   throw = aim.chosen else return
   if not @can_throw { return }
   played = @turns.size
   replace_record(@record.with_throw(throw))
   playback.show(@turns[played..])
+  if @record.is_won() { note_win(@record.mode) }
+}
+
+fn note_win(mode: Mode) {
+  @saved_wins.change(it => if not it.has(mode) { it.push(mode) })
 }
 
 fn replace_record(next: Record) {

@@ -1,0 +1,41 @@
+// What to do now, and what has happened so far.
+import ../rules/forecast { schedule }
+import ../state/future
+import ../state/playback
+import ../state/session
+import ../words
+
+live status = match playback.beat {
+  some(beat) => words.happening(session.record, beat)
+  none => words.prompt(session.record, session.game, schedule(future.standing_outlooks))
+}
+
+pub view Status() {
+  <p class="prompt" role="status">{@status}</p>
+}
+
+pub view History() {
+  <section class="panel">
+    if session.shown_turns.is_empty() {
+      <h2>"Make your rings meet"</h2>
+      <p>"Each touch of a stone starts a ring, which widens by one cell every turn."</p>
+      <p>
+        "Gold rings count +1, and violet ones −1. A net wave of 3 lifts a green leaf, and 4 a red one."
+      </p>
+      <p>"One stone is never enough, so time a new one to arrive with an old one."</p>
+    } else {
+      <h2>"So far"</h2>
+      <ol class="history" aria-label="Turns so far" tabindex="0">
+        for turn in session.shown_turns.reversed() key turn.number() {
+          <li
+            class.gold={turn.before.thrower() == :gold}
+            class.violet={turn.before.thrower() == :violet}
+          >
+            <strong>"{turn.number()} "</strong>
+            <span>{words.story(session.record, turn)}</span>
+          </li>
+        }
+      </ol>
+    }
+  </section>
+}

@@ -1,0 +1,44 @@
+import json
+import test_tabs { css, role }
+import ../helpers { open_game, play, start_game, start_throw }
+import ../rules/record { Record }
+import ../rules/stones { Throw }
+
+with test_tabs
+
+// Gold wins B3 on turn 4. After that both sides throw short into a corner, which lifts nothing.
+fn one_stone_left() -> Text {
+  rows: List<Int> = [6, 8, 0] + [8, 0].repeat(8)
+  json.encode(Record { mode: :friends, seed: 1, throws: rows.map(row => Throw { row, stride: 3 }) })
+}
+
+test "the last stone ends the game, and Play again deals another" {
+  tab = open_game(one_stone_left())
+  expect not tab.is_visible("Play again")
+  play(tab, 9, 3)
+  expect tab.texts(css(".prompt")) == ["Gold wins. Gold 3, Violet 0."]
+  expect tab.is_disabled("Square 1") and tab.count(css(".history li")) == 20
+  expect tab.texts(css(".history li"))[16]
+    == "4 Violet throws from square 9, stride 3. Gold takes B3."
+  tab.click("Play again")
+  expect tab.is_visible("Turn 1") and tab.count(css("tbody tr")) == 10
+  expect tab.texts(css(".score h2")) == ["Gold", "Violet"]
+}
+
+test "a new game that's begun while a stone is in the air has nothing of the old one" {
+  tab = open_game(one_stone_left())
+  start_throw(tab, 9, 3)
+  start_game(tab, "Heron")
+  test_tabs.wait(5s)
+  expect tab.is_visible("Turn 1") and tab.texts(css(".points")) == ["0", "0"]
+  expect tab.texts(css(".score h2")) == ["You", "Heron"] and tab.is_disabled("Throw")
+}
+
+test "closing the menu keeps the game, and the player is warned of a meeting" {
+  tab = open_game(helpers.gold_about_to_win_b)
+  tab.click("New game")
+  expect tab.has_text(role(:dialog), "This will replace the game")
+  tab.click("Cancel")
+  expect tab.texts(css(".prompt"))
+    == ["Violet's turn. Gold will take B3 unless you cancel the wave."]
+}
