@@ -74,3 +74,10 @@ button:not(.primary, .ghost, :disabled):hover { background: var(--accent) }
 
 dialog { width: min(38rem, 100vw - 1.5rem) }
 dialog h3 { margin-block: 1rem 0.4rem; color: var(--muted-foreground); font-size: 0.85rem }
+
+.tools { --gap: 0.25rem }
+
+/* On a phone the tools show just their icons, and keep their words for screen readers. */
+@media (max-width: 600px) {
+  .tools .word { position: absolute; clip-path: inset(50%); width: 1px; overflow: hidden }
+}

@@ -1,3 +1,4 @@
+import icons { Icon }
 import widgets/tooltips
 import ./state/session
 import ./views/board { Board }
@@ -5,17 +6,17 @@ import ./views/commentary { History, Status }
 import ./views/controls { Controls }
 import ./views/forecast_panel { ForecastPanel }
 import ./views/game_menu { GameMenu }
+import ./views/help { Help }
+import ./views/keys
 import ./views/result { Result }
 import ./views/scores { Scores }
 
 var shows_menu = false
+var shows_help = false
 
 view Page() {
-  <main class="game dark">
-    <header class="row">
-      <h1>"Where the Ripples Meet"</h1>
-      <button on.click={@shows_menu = true}>"New game"</button>
-    </header>
+  <main class="game dark" on.keydown={keys.press(event)}>
+    <Header/>
     <div class="column">
       <Scores/>
       <div class="stage">
@@ -30,6 +31,25 @@ view Page() {
       <History/>
     </div>
     if @shows_menu { <GameMenu on.close={@shows_menu = false}/> }
+    if @shows_help { <Help on.close={@shows_help = false}/> }
     <tooltips.Tooltips delay={700ms}/>
   </main>
+}
+
+view Header() {
+  <header class="row">
+    <h1>"Where the Ripples Meet"</h1>
+    <div class="row tools">
+      <button class="ghost" disabled={session.player is none} on.click={session.hint()}>
+        <Icon name={icons.lightbulb}/><span class="word">"Hint"</span>
+      </button>
+      <button class="ghost" disabled={not session.can_undo} on.click={session.undo()}>
+        <Icon name={icons.undo_2}/><span class="word">"Undo"</span>
+      </button>
+      <button class="ghost" on.click={@shows_help = true}>
+        <Icon name={icons.book_open}/><span class="word">"How to play"</span>
+      </button>
+      <button on.click={@shows_menu = true}>"New game"</button>
+    </div>
+  </header>
 }

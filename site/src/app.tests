@@ -59,3 +59,59 @@ test "a first visit is a duel, in which the rival answers and the turn comes bac
   expect tab.is_visible("Turn 3") and tab.is_enabled("Square 1")
   expect (tab.count(css(".gold .stone")), tab.count(css(".violet .stone"))) == (9, 9)
 }
+
+test "a turn can be played from the keyboard" {
+  tab = open_game(friends)
+  for key in ["t", "down", "up", "up", "right", "right"] { tab.press(key) }
+  expect pressed(tab) == ["3", "5"]
+  tab.press("escape")
+  expect tab.is_disabled("Throw")
+  for key in ["down", "t", "down", "t"] { tab.press(key) }
+  wait(5s)
+  expect tab.texts(css(".history li")) == ["1 Gold throws from square 5, stride 5."]
+
+  // Violet throws leftward, so the right arrow now shortens the line, unless the slider has it.
+  tab.press("right")
+  tab.press_in("Look ahead", "right")
+  expect pressed(tab) == ["5", "4"] and tab.value("Look ahead") == "1"
+}
+
+test "Undo takes back a throw and the rival's answer, even while they're being shown" {
+  tab = open_game(`{"mode": {"duel": "otter"}, "seed": 1}`)
+  expect tab.is_disabled("Undo")
+  play(tab, 2, 4)
+  before = tab.screen()
+  start_throw(tab, 6, 4)
+  wait(each(100ms, 2s, 10s))
+  tab.click("Undo")
+  tab.hover(css("h1"))
+  wait(5s)
+  expect tab.screen() == before
+}
+
+test "a hint chooses a line that meets the threat, and doesn't throw it" {
+  tab = open_game(helpers.gold_about_to_win_b)
+  tab.click("Hint")
+  expect tab.texts(css(".spoiled")) == ["Stopped Gold takes B3"] and tab.is_enabled("Throw")
+}
+
+test "two tabs play one game, and each drops its line when the other moves" {
+  first = open_game(friends)
+  second = open_tab("/")
+  second.set_frame_rate(2)
+  second.click("Square 9")
+  start_throw(first, 1, 3)
+  wait(100ms)
+  expect second.is_visible("Turn 2") and second.is_disabled("Throw")
+  second.click("Undo")
+  wait(5s)
+  expect first.is_visible("Turn 1") and first.is_enabled("Square 1")
+}
+
+test "keys do nothing to the game while the rules are open" {
+  tab = open_game(helpers.gold_about_to_win_b)
+  tab.click("How to play")
+  tab.press("u")
+  tab.click("Back to the pond")
+  expect tab.count(css(".history li")) == 3
+}

@@ -78,3 +78,18 @@ pub fn Record.with_throw(self, throw: Throw) -> Record {
   if @game().thrower() is none { return self }
   Record { ..self, throws: @throws + [throw] }.answered()
 }
+
+// Takes back a person's last throw, along with any answer to it. It's none if they haven't thrown.
+pub fn Record.undone(self) -> Record? {
+  last = try @turns().find_last_where(turn => {
+    turn.before.thrower() is some(side) and (side == :gold or @mode == :friends)
+  })
+
+  Record { ..self, throws: @throws[..last] }
+}
+
+// A good throw for whoever's turn it is.
+pub fn Record.hint(self) -> Throw? {
+  game = @game()
+  Rival.heron.choose(game, try game.thrower(), @seed)
+}

@@ -13,3 +13,13 @@ test "the computer answers each throw, and always in the same way" (seed: Int, t
   expect start.with_throw(throw).throws.size == 2
   expect start.with_throw(throw) == Record { ..start, throws: [throw] }.answered()
 }
+
+test "undoing a throw gives back the game before it" (seed: Int, throws: [Throw; 6]) {
+  var record = Record { mode: each(Mode.friends, Mode.duel(:duckling)), seed }
+  expect record.undone() is none
+  for throw in throws {
+    next = record.with_throw(throw)
+    expect next.undone() == record
+    record = next
+  }
+}

@@ -33,6 +33,7 @@ pub live is_under_way = not @record.throws.is_empty() and not @game.is_over()
 // The side that the person at the screen may throw for now.
 pub live player: Side? = if playback.beat is none { @game.thrower() } else { none }
 
+pub live can_undo = @record.undone() is not none
 pub live can_throw = @player is not none and aim.chosen is not none
 
 // A stone that's in the air has left its thrower's hand.
@@ -49,6 +50,14 @@ pub fn throw_stone() {
   replace_record(@record.with_throw(throw))
   playback.show(@turns[played..])
   if @record.is_won() { note_win(@record.mode) }
+}
+
+pub fn undo() {
+  if @record.undone() is some(earlier) { replace_record(earlier) }
+}
+
+pub fn hint() {
+  if @record.hint() is some(throw) { aim.choose(throw) }
 }
 
 fn note_win(mode: Mode) {

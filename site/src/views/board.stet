@@ -50,6 +50,11 @@ fn follow(event: PointerEvent) {
   if @is_dragging { aim_at(event) } else { aim.hover(throw_at(event)) }
 }
 
+fn release(event: PointerEvent) {
+  @is_dragging = false
+  if event.touch { aim_at(event) }
+}
+
 pub view Board() {
   <canvas
     role="img"
@@ -58,10 +63,9 @@ pub view Board() {
     on.mount={await animate(element)}
     on.pointerdown={press(event)}
     on.pointermove={follow(event)}
-    on.pointerup={@is_dragging = false}
+    on.pointerup={release(event)}
     on.pointercancel={@is_dragging = false}
     on.pointerleave={aim.hover(none)}
-    on.click={aim_at(event)}
     on.dblclick={session.throw_stone()}
   ></canvas>
 }

@@ -4,6 +4,7 @@ import ../state/future
 import ../state/playback
 import ../state/session
 import ../words
+import ./keys
 
 live status = match playback.beat {
   some(beat) => words.happening(session.record, beat)
@@ -25,7 +26,12 @@ pub view History() {
       <p>"One stone is never enough, so time a new one to arrive with an old one."</p>
     } else {
       <h2>"So far"</h2>
-      <ol class="history" aria-label="Turns so far" tabindex="0">
+      <ol
+        class="history"
+        aria-label="Turns so far"
+        tabindex="0"
+        on.keydown={keys.keep_arrows(event)}
+      >
         for turn in session.shown_turns.reversed() key turn.number() {
           <li
             class.gold={turn.before.thrower() == :gold}

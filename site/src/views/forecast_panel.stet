@@ -7,6 +7,7 @@ import ../state/future
 import ../state/look_ahead { Peek }
 import ../state/session
 import ../words
+import ./keys
 import ./leaf_chip { LeafChip }
 
 // A row names its leaf by its place in the forecast.
@@ -84,6 +85,7 @@ view LookAhead() {
       disabled={session.player is none}
       value={look_ahead.slider}
       on.input={look_ahead.slide_to(value)}
+      on.keydown={keys.keep_arrows(event)}
     />
     <small>
       if look_ahead.slider == 0 {

@@ -1,0 +1,39 @@
+// The rules, for a player.
+import widgets/dialog
+import widgets/shortcuts
+import ./keys
+
+pub view Help(on.close) {
+  <dialog.Dialog aria-label="How to play" on.close={on.close()}>
+    <h2 tabindex="-1" autofocus>"How to play"</h2>
+    <ol>
+      <li>
+        <strong>"Skip a stone. "</strong>
+        "Choose a bank square and a stride. A stride of 4 hops 4 cells, then 3, then 2, and sinks."
+      </li>
+      <li>
+        <strong>"Each touch starts a ring. "</strong>
+        "After every throw, yours or your rival's, all the rings widen by one cell. "
+        "They fade after six turns."
+      </li>
+      <li>
+        <strong>"Rings add up. "</strong>
+        "Under a leaf, each gold ring is +1 and each violet ring is −1. "
+        "A net wave of 3 wins a green leaf for 3 points, and a net wave of 4 wins a red one for 4."
+      </li>
+      <li>
+        <strong>"Read the forecast. "</strong>
+        "One stone makes 2 at most, so look for a +2 that you can add to, or a −3 to cancel. "
+        "Point at a figure to see the rings that make it."
+      </li>
+      <li>
+        <strong>"Most points wins. "</strong>
+        "You have ten stones each, and meetings that are due after the last one still count."
+      </li>
+    </ol>
+    <h3>"Controls"</h3>
+    <p>"Click or drag on the pond to choose a line, and double-click to throw it."</p>
+    <shortcuts.Sheet class="keys" commands={keys.commands}/>
+    <footer><button class="primary" on.click={on.close()}>"Back to the pond"</button></footer>
+  </dialog.Dialog>
+}
