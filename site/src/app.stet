@@ -1,4 +1,5 @@
 import icons { Icon }
+import widgets/toasts
 import widgets/tooltips
 import ./state/session
 import ./views/board { Board }
@@ -32,6 +33,7 @@ view Page() {
     </div>
     if @shows_menu { <GameMenu on.close={@shows_menu = false}/> }
     if @shows_help { <Help on.close={@shows_help = false}/> }
+    <toasts.ToastList/>
     <tooltips.Tooltips delay={700ms}/>
   </main>
 }

@@ -2,6 +2,7 @@
 import ./paint/timing { Beat }
 import ./rules/forecast { Meeting, Swell, forecast, schedule }
 import ./rules/game { Game }
+import ./rules/puzzles { brief_of }
 import ./rules/record { Record, Turn }
 import ./rules/stones { Side }
 
@@ -74,6 +75,7 @@ pub fn happening(record: Record, beat: Beat) -> Text {
 // What the player should be thinking about, given the meetings that are due.
 pub fn prompt(record: Record, game: Game, meetings: [Meeting]) -> Text {
   side = game.thrower() else return "{verdict(record, game)}. {final_score(record, game)}"
+  if record.mode is :puzzle(puzzle) { return "{puzzle.title}: {brief_of(puzzle)}" }
   whose = if record.is_you(side) { "Your" } else { "{record.name_of(side)}'s" }
   threats = meetings.filter(meeting => meeting.side != side)
   advice = if not threats.is_empty() {
@@ -88,6 +90,10 @@ pub fn prompt(record: Record, game: Game, meetings: [Meeting]) -> Text {
 }
 
 pub fn verdict(record: Record, game: Game) -> Text {
+  if record.mode is :puzzle(puzzle) {
+    return if puzzle.is_solved(game) { "Solved" } else { "Not quite" }
+  }
+
   if game.leader() is some(side) { doing(record, side, "win") } else { "A draw" }
 }
 

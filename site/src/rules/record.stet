@@ -4,11 +4,12 @@ import json { Json }
 import ./deal
 import ./game { Game }
 import ./pond { Leaf }
+import ./puzzles { Puzzle }
 import ./rivals { Rival }
 import ./stones { Side, Throw }
 
 // Against the computer, the person at the screen is always Gold.
-pub type Mode = duel(Rival) | friends
+pub type Mode = duel(Rival) | puzzle(Puzzle) | friends
 pub Mode is Json
 
 pub data Record { mode: Mode, seed: Int, throws: List<Throw> = [] }
@@ -23,22 +24,37 @@ pub fn Turn.leaves_won(self) -> List<Leaf> {
   @after.pond.leaves.filter(leaf => leaf.capture?.turn == @number())
 }
 
-pub fn Record.start(self) -> Game { deal.duel(@seed) }
+pub fn Record.start(self) -> Game {
+  if @mode is :puzzle(puzzle) { puzzle.start() } else { deal.duel(@seed) }
+}
 
 pub fn Record.is_you(self, side: Side) -> Bool { side == :gold and @mode != :friends }
 
 pub fn Record.name_of(self, side: Side) -> Text {
   if @is_you(side) { return "You" }
-  if @mode is :duel(rival) { return rival.title }
-  if side == :gold { "Gold" } else { "Violet" }
+  match @mode {
+    :duel(rival) => rival.title
+    :puzzle(_) => "Rival"
+    :friends => if side == :gold { "Gold" } else { "Violet" }
+  }
+}
+
+fn Record.is_persons_turn(self, game: Game) -> Bool {
+  side = game.thrower() else return false
+  match @mode {
+    :duel(_) => side == :gold
+    :puzzle(puzzle) => puzzle.given_throw(game) is none
+    :friends => true
+  }
 }
 
 // The computer's throw, if this turn is the computer's.
 fn Record.reply(self, game: Game) -> Throw? {
-  if game.thrower() != :violet { return none }
+  side = try game.thrower()
   match @mode {
-    :duel(rival) => rival.choose(game, :violet, @seed)
-    :friends => none
+    :duel(rival) if side == :violet => rival.choose(game, side, @seed)
+    :puzzle(puzzle) => puzzle.given_throw(game)
+    else => none
   }
 }
 
@@ -58,11 +74,12 @@ pub fn Record.turns(self) -> List<Turn> {
 
 pub fn Record.game(self) -> Game { @turns().last()?.after else @start() }
 
-// Whether the person at the screen has beaten the computer.
+// Whether the person at the screen has beaten the computer, or solved the puzzle.
 pub fn Record.is_won(self) -> Bool {
   game = @game()
   game.is_over() and match @mode {
     :duel(_) => game.leader() == :gold
+    :puzzle(puzzle) => puzzle.is_solved(game)
     :friends => false
   }
 }
@@ -81,15 +98,13 @@ pub fn Record.with_throw(self, throw: Throw) -> Record {
 
 // Takes back a person's last throw, along with any answer to it. It's none if they haven't thrown.
 pub fn Record.undone(self) -> Record? {
-  last = try @turns().find_last_where(turn => {
-    turn.before.thrower() is some(side) and (side == :gold or @mode == :friends)
-  })
-
+  last = try @turns().find_last_where(turn => @is_persons_turn(turn.before))
   Record { ..self, throws: @throws[..last] }
 }
 
-// A good throw for whoever's turn it is.
+// A good throw for whoever's turn it is. It's none if a puzzle can no longer be solved.
 pub fn Record.hint(self) -> Throw? {
   game = @game()
+  if @mode is :puzzle(puzzle) { return puzzle.way_on(game) }
   Rival.heron.choose(game, try game.thrower(), @seed)
 }

@@ -1,5 +1,6 @@
 // The game that's being played. It's saved after each throw, and is the same in every tab.
 import storage
+import widgets/toasts
 import ../rules/record { Mode, Record }
 import ../rules/stones { Side }
 import ./aim
@@ -28,7 +29,7 @@ pub live game = match playback.beat {
 
 pub live shown_turns = @turns.first_items(@game.pond.turn).list()
 pub live is_finished = playback.beat is none and @game.is_over()
-pub live is_under_way = not @record.throws.is_empty() and not @game.is_over()
+pub live is_under_way = @can_undo and not @game.is_over()
 
 // The side that the person at the screen may throw for now.
 pub live player: Side? = if playback.beat is none { @game.thrower() } else { none }
@@ -41,7 +42,12 @@ pub fn stones_left(side: Side) -> Int { (playback.beat?.turn.after else @game).s
 
 fn new_seed() -> Int { Random.below(1_000_000_000) }
 
-pub fn start(mode: Mode) { replace_record(Record { mode, seed: new_seed() }) }
+pub fn start(mode: Mode) {
+  replace_record(Record { mode, seed: new_seed() })
+
+  // A puzzle may open with some throws of its own.
+  playback.show(@turns)
+}
 
 pub fn throw_stone() {
   throw = aim.chosen else return
@@ -57,7 +63,11 @@ pub fn undo() {
 }
 
 pub fn hint() {
-  if @record.hint() is some(throw) { aim.choose(throw) }
+  if @record.hint() is some(throw) {
+    aim.choose(throw)
+  } else {
+    toasts.show("No line can solve it from here. Undo your last throw.")
+  }
 }
 
 fn note_win(mode: Mode) {

@@ -19,11 +19,13 @@ pub view History() {
   <section class="panel">
     if session.shown_turns.is_empty() {
       <h2>"Make your rings meet"</h2>
-      <p>"Each touch of a stone starts a ring, which widens by one cell every turn."</p>
       <p>
-        "Gold rings count +1, and violet ones −1. A net wave of 3 lifts a green leaf, and 4 a red one."
+        "Each touch of a stone starts a ring, which widens by one cell a turn. Gold rings count +1, "
+        "and violet ones −1. Build a net wave as high as a leaf's number, and it's yours."
       </p>
-      <p>"One stone is never enough, so time a new one to arrive with an old one."</p>
+      if session.record.mode is not :puzzle(_) and session.wins.is_empty() {
+        <button on.click={session.start(:puzzle(:meet))}>"Learn with a puzzle"</button>
+      }
     } else {
       <h2>"So far"</h2>
       <ol

@@ -1,6 +1,7 @@
 // The dialog in which a new game is chosen.
 import icons { Icon }
 import widgets/dialog
+import ../rules/puzzles { Puzzle }
 import ../rules/record { Mode }
 import ../rules/rivals { Rival }
 import ../state/session
@@ -10,6 +11,14 @@ table character_of(rival: Rival) -> Str {
   :frog     => "Spots some of your meetings."
   :otter    => "Tries every line, and loves to cancel."
   :heron    => "Has already thought of your reply."
+}
+
+fn goal_of(puzzle: Puzzle) -> Text {
+  if puzzle.goal == 0 {
+    "Lose no leaves."
+  } else {
+    "Take {puzzle.goal.with_noun("leaf", "leaves")}."
+  }
 }
 
 pub view GameMenu(on.close) {
@@ -30,6 +39,17 @@ pub view GameMenu(on.close) {
           mode={:duel(rival)}
           title={rival.title}
           detail={character_of(rival)}
+          on.pick={choose(value)}
+        />
+      }
+    </div>
+    <h3>"Solve a puzzle"</h3>
+    <div class="choices puzzles">
+      for puzzle in Puzzle.all {
+        <Choice
+          mode={:puzzle(puzzle)}
+          title={puzzle.title}
+          detail={goal_of(puzzle)}
           on.pick={choose(value)}
         />
       }

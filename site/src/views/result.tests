@@ -42,3 +42,36 @@ test "closing the menu keeps the game, and the player is warned of a meeting" {
   expect tab.texts(css(".prompt"))
     == ["Violet's turn. Gold will take B3 unless you cancel the wave."]
 }
+
+test "a puzzle is failed, tried again and solved, and only then marked as won" {
+  tab = open_game(`{"mode": "friends", "seed": 1}`)
+  tab.click("Learn with a puzzle")
+  test_tabs.wait(5s)
+  expect tab.is_disabled("Undo") and tab.has_text(css(".prompt"), "First meeting")
+  play(tab, 1, 3)
+  expect tab.is_visible("Not quite") and tab.stored(:local, "wins") is none
+  tab.click("Try again")
+  test_tabs.wait(5s)
+  play(tab, 3, 5)
+  expect tab.is_visible("Solved")
+  tab.click("Next puzzle")
+  tab.reload()
+  expect tab.has_text(css(".prompt"), "Calm the water")
+  tab.click("New game")
+  expect tab.texts(css(".choice:has(.badge) strong")) == ["First meeting Won"]
+}
+
+test "a hint says when a puzzle is lost, and after Undo the hints solve it" {
+  tab = open_game(`{"mode": {"puzzle": "crosswind"}, "seed": 1}`)
+  play(tab, 1, 3)
+  tab.click("Hint")
+  expect tab.has_text(css(".toast"), "No line can solve it") and tab.is_disabled("Throw")
+  tab.click("Undo")
+  for _ in 0..2 {
+    tab.click("Hint")
+    tab.click("Throw")
+    test_tabs.wait(15s)
+  }
+
+  expect tab.texts(css(".prompt")) == ["Solved. You 9, Rival 0."]
+}
