@@ -40,7 +40,7 @@ h1 {
 .game {
   display: grid;
   /* The pond is as wide as it can be while its controls are still on the screen. */
-  grid-template-columns: minmax(0, max(38rem, (100dvh - 17.5rem) * 1.73)) 22rem;
+  grid-template-columns: minmax(0, max(38rem, (100dvh - 17rem) * 1.73)) 22rem;
   justify-content: center;
   align-items: start;
   gap: 0.75rem 1.25rem;
@@ -79,5 +79,11 @@ dialog h3 { margin-block: 1rem 0.4rem; color: var(--muted-foreground); font-size
 
 /* On a phone the tools show just their icons, and keep their words for screen readers. */
 @media (max-width: 600px) {
+  .game { gap: 0.25rem; padding-top: 0.4rem }
+  .game > header { flex-wrap: nowrap }
+  .column { gap: 0.4rem }
+  .forecast { margin-top: 0.5rem }
+  h1 { font-size: 1.1rem; line-height: 1 }
+  .tools { --gap: 0; flex: none }
   .tools .word { position: absolute; clip-path: inset(50%); width: 1px; overflow: hidden }
 }

@@ -20,12 +20,12 @@ view Page() {
     <Header/>
     <div class="column">
       <Scores/>
+      <Status/>
       <div class="stage">
         <Board/>
         if session.is_finished { <Result on.choose_game={@shows_menu = true}/> }
       </div>
       <Controls/>
-      <Status/>
     </div>
     <div class="column">
       <ForecastPanel/>

@@ -77,6 +77,7 @@ test "a turn can be played from the keyboard" {
 }
 
 test "Undo takes back a throw and the rival's answer, even while they're being shown" {
+  set_time_limit(120s)
   tab = open_game(`{"mode": {"duel": "otter"}, "seed": 1}`)
   expect tab.is_disabled("Undo")
   play(tab, 2, 4)

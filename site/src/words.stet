@@ -81,7 +81,7 @@ pub fn prompt(record: Record, game: Game, meetings: [Meeting]) -> Text {
   advice = if not threats.is_empty() {
     "{record.name_of(side.other())} will take {leaves_in(threats)} unless you cancel the wave."
   } else if game.pond.turn < 2 {
-    "Point across the pond to choose a line, and then throw."
+    "Choose a line on the pond or with the buttons, and then press Throw."
   } else {
     "Try some lines. A leaf lights up when rings will meet under it strongly enough."
   }

@@ -39,7 +39,9 @@ pub fn paint_aim(brush: Brush, side: Side, throw: Throw) {
   }
 
   brush.pen.restore()
-  for touch in line[1..] {
+  for hop, touch in line[1..] {
+    pulse = (brush.seconds * 0.6 - F64(hop) * 0.15).floor_mod(1.0)
+    brush.circle(touch, 13.0 + pulse * 30.0, 2.0, foam.at(0.6 * (1.0 - pulse)))
     brush.disc(touch, 13.0, ink.at(0.7))
     brush.circle(touch, 13.0, 2.5, foam.at(1.0))
     brush.disc(touch, 6.0, color_of(side).at(1.0))

@@ -21,7 +21,10 @@ pub fn choose(throw: Throw) {
   @stride = throw.stride
 }
 
-pub fn choose_row(chosen_row: Row) { @row = chosen_row }
+// Pressing the chosen square again puts the stone down.
+pub fn toggle_row(pressed: Row) {
+  @row = if @row == pressed { none } else { pressed }
+}
 
 pub fn choose_stride(chosen_stride: Stride) {
   choose(Throw { row: @row else middle_row, stride: chosen_stride })

@@ -27,6 +27,7 @@ pub live game = match playback.beat {
   none => @turns.last()?.after else @record.start()
 }
 
+pub live turn_number = playback.beat?.turn.number() else (@game.pond.turn + 1)
 pub live shown_turns = @turns.first_items(@game.pond.turn).list()
 pub live is_finished = playback.beat is none and @game.is_over()
 pub live is_under_way = @can_undo and not @game.is_over()

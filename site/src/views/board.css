@@ -11,5 +11,9 @@ canvas {
 .aiming { cursor: crosshair }
 
 @media (max-width: 600px) {
-  canvas { aspect-ratio: 588 / 1020 }
+  canvas {
+    width: clamp(15rem, (100svh - 17rem) * 588 / 1020, 100%);
+    aspect-ratio: 588 / 1020;
+    margin-inline: auto;
+  }
 }

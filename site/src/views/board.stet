@@ -18,7 +18,8 @@ fn animate(canvas: HTMLCanvasElement) {
     seconds = (await Window.next_frame()) / 1000.0
     look_ahead.glide(max(seconds - last_frame, 0.0))
     last_frame = seconds
-    paint(canvas, current_scene(), seconds)
+    is_still = Window.matches_media("(prefers-reduced-motion: reduce)")
+    paint(canvas, current_scene(), if is_still { 0.0 } else { seconds })
   }
 }
 

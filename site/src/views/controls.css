@@ -28,7 +28,7 @@ legend {
 
 button { height: 2.6rem }
 fieldset button { flex: 1; gap: 0.3rem; min-width: 0; padding: 0 }
-button[aria-pressed="true"] { border-color: var(--side); background: var(--accent); color: var(--side) }
+button[aria-pressed="true"] { box-shadow: inset 0 0 0 2px var(--side); color: var(--side) }
 
 svg {
   width: 2.8rem;
@@ -37,4 +37,9 @@ svg {
   stroke: currentColor;
   stroke-width: 0.5;
   stroke-linecap: round;
+}
+
+@media (max-width: 600px) {
+  .controls { gap: 0.4rem }
+  legend { position: absolute; clip-path: inset(50%) }
 }

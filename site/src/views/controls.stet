@@ -15,7 +15,7 @@ pub view Controls() {
           aria-label="Square {row + 1}"
           aria-pressed={aim.row == row}
           disabled={@is_waiting}
-          on.click={aim.choose_row(row)}
+          on.click={aim.toggle_row(row)}
         >
           "{row + 1}"
         </button>
