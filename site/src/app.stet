@@ -2,6 +2,7 @@ import icons { Icon }
 import widgets/toasts
 import widgets/tooltips
 import ./state/session
+import ./state/sound
 import ./views/board { Board }
 import ./views/commentary { History, Status }
 import ./views/controls { Controls }
@@ -50,6 +51,13 @@ view Header() {
       </button>
       <button class="ghost" on.click={@shows_help = true}>
         <Icon name={icons.book_open}/><span class="word">"How to play"</span>
+      </button>
+      <button
+        class="ghost icon"
+        aria-label={if sound.is_on { "Mute" } else { "Unmute" }}
+        on.click={sound.toggle()}
+      >
+        <Icon name={if sound.is_on { icons.volume_2 } else { icons.volume_x }}/>
       </button>
       <button on.click={@shows_menu = true}>"New game"</button>
     </div>

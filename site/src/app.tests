@@ -116,3 +116,10 @@ test "keys do nothing to the game while the rules are open" {
   tab.click("Back to the pond")
   expect tab.count(css(".history li")) == 3
 }
+
+test "the sound stays off after a reload" {
+  tab = open_game(friends)
+  tab.click("Mute")
+  tab.reload()
+  expect tab.is_visible("Unmute")
+}

@@ -2,6 +2,7 @@
 import ../paint/scene { Scene, scene_of }
 import ../paint/timing { Beat, beats_of }
 import ../rules/record { Turn }
+import ./sound
 
 pub var beat: Beat? = none
 
@@ -13,6 +14,7 @@ pub action show(turns: List<Turn>) {
   for next in turns.flat_map(beats_of) {
     @beat = next
     @began = Clock.monotonic()
+    sound.accompany(next)
     await sleep(next.length())
   }
 
