@@ -123,3 +123,30 @@ test "the sound stays off after a reload" {
   tab.reload()
   expect tab.is_visible("Unmute")
 }
+
+test "a saved game that can't be read gives a fresh duel" {
+  tab = open_game(
+    each("nonsense", `{"mode": "friends", "seed": 1, "throws": [{"row": 9, "stride": 3}]}`)
+  )
+  expect tab.is_visible("Turn 1") and tab.texts(css(".score h2")) == ["You", "Duckling"]
+}
+
+test "the game goes on when nothing more can be saved" {
+  tab = open_game(friends)
+  tab.set_storage_full(true)
+  play(tab, 1, 3)
+  play(tab, 1, 3)
+  expect tab.is_visible("Turn 3")
+}
+
+test "the keys still work after the button that had the focus is disabled" {
+  tab = open_game(friends)
+  play(tab, 1, 3)
+  tab.press("down")
+  expect pressed(tab) == ["5", "3"]
+}
+
+test "random clicks and keys break nothing" {
+  set_time_limit(120s)
+  open_game(friends).run_random_steps(60)
+}

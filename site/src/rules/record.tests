@@ -23,3 +23,15 @@ test "undoing a throw gives back the game before it" (seed: Int, throws: [Throw;
     record = next
   }
 }
+
+test "a duel counts as won only once it's over, and only by the side that's ahead" {
+  // Gold takes one leaf on turn 4, and after that neither side lifts anything.
+  rows: List<Int> = [6, 8] + [0, 8].repeat(9)
+  throws = rows.map(row => Throw { row, stride: 3 })
+  won = Record { mode: :duel(:otter), seed: 1, throws }
+  expect won.is_won() and not Record { ..won, throws: throws[..6] }.is_won()
+
+  var lost = Record { ..won, throws: [] }
+  for _ in 0..10 { lost = lost.with_throw(Throw { row: 0, stride: 3 }) }
+  expect lost.game().is_over() and lost.game().leader() == :violet and not lost.is_won()
+}
