@@ -13,7 +13,15 @@
   --popover: #112b32;
   --sidebar: #0e252b;
   --secondary: #15333a;
-  --input: #5b8189;
+  --selected: #1b3e46;
+  --input: #6f959d;
+  --destructive: #ff9c85;
+  --destructive-foreground: #0a1c20;
+  --success: #a5d383;
+  --success-foreground: #0a1c20;
+  --warning: #ffc95c;
+  --warning-foreground: #0a1c20;
+  --ring: #ffc95c;
   --muted: #15333a;
   --accent: #1b3e46;
   --muted-foreground: #9db8b6;
