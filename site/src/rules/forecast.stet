@@ -55,14 +55,27 @@ pub fn Meeting.is_kept_in(self, meetings: [Meeting]) -> Bool {
 
 // The captures that are still to come, soonest first.
 pub fn schedule(outlooks: [Outlook]) -> List<Meeting> {
-  var meetings = List<Meeting>()
-  for outlook in outlooks {
-    if outlook.leaf.is_afloat() and outlook.capture is some(capture) {
-      meetings.push(Meeting { leaf: outlook.leaf, side: capture.side, turn: capture.turn })
+  claim every meeting: Meeting {
+    spec capture = Capture { side: meeting.side, turn: meeting.turn }
+    spec is_forecast = any outlook in outlooks {
+      outlook.leaf == meeting.leaf and outlook.capture == capture
     }
+
+    result.has(meeting) == (is_forecast and meeting.leaf.capture is none)
   }
 
-  meetings.sorted_by(meeting => meeting.turn)
+  claim every i in 1..result.size { result[i - 1].turn <= result[i].turn }
+
+  outlooks.filter_map(outlook => outlook.meeting()).sorted_by(meeting => meeting.turn)
+}
+
+fn Outlook.meeting(self) -> Meeting? {
+  capture = try @capture
+  if @leaf.is_afloat() {
+    Meeting { leaf: @leaf, side: capture.side, turn: capture.turn }
+  } else {
+    none
+  }
 }
 
 // Every figure in the forecast, and every capture, is just what comes of letting the turns pass.
@@ -71,6 +84,7 @@ pub proof fn forecast_comes_true(pond: Pond, index: Int, ahead: Int) {
 
   spec outlook = forecast(pond)[index]
   spec cell = pond.leaves[index].cell
+  claim outlook.leaf == pond.leaves[index]
   claim outlook.swells[ahead - 1].gold == strength(pond.after(ahead).rings, :gold, cell)
   claim outlook.swells[ahead - 1].violet == strength(pond.after(ahead).rings, :violet, cell)
   claim outlook.capture == pond.after(6).leaves[index].capture
