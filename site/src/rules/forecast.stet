@@ -116,6 +116,5 @@ proof fn captures_happen(pond: Pond, index: Int, turns: Int) {
     rings_arrive(pond, :violet, leaf.cell, turns, 0)
     prove strength(later.rings, :gold, leaf.cell) == arriving(later.rings, :gold, leaf.cell, 0)
     prove strength(later.rings, :violet, leaf.cell) == arriving(later.rings, :violet, leaf.cell, 0)
-    prove wave(later.rings, leaf.cell) == swell_at(pond, leaf.cell, turns).net()
   }
 }

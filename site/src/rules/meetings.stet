@@ -50,7 +50,6 @@ proof fn two_in_a_row(a: Cell, b: Cell, cell: Cell, radius: Radius) {
 
   if distance(a, cell) == distance(b, cell) == radius {
     down = (a.row - cell.row).abs()
-    prove is_on_ring(near, down, radius) and is_on_ring(far, down, radius)
     rings_are_thin(near, far, down, radius)
   }
 }
@@ -64,7 +63,6 @@ proof fn no_three_in_a_row(a: Cell, b: Cell, c: Cell, cell: Cell, radius: Radius
 
   two_in_a_row(a, b, cell, radius)
   two_in_a_row(b, c, cell, radius)
-  two_in_a_row(a, c, cell, radius)
 }
 
 pub proof fn one_stone(side: Side, throw: Throw, turn: Int, cell: Cell, radius: Radius) {
