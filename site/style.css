@@ -7,30 +7,21 @@
   --gold: #ffc95c;
   --violet: #c9a2ff;
   --ink: #0a1c20;
-  --background: #08181c;
-  --foreground: #e9f1ec;
-  --card: #0e252b;
-  --popover: #112b32;
-  --sidebar: #0e252b;
-  --secondary: #15333a;
-  --selected: #1b3e46;
-  --input: #6f959d;
-  --destructive: #ff9c85;
-  --destructive-foreground: #0a1c20;
-  --success: #a5d383;
-  --success-foreground: #0a1c20;
-  --warning: #ffc95c;
-  --warning-foreground: #0a1c20;
-  --ring: #ffc95c;
-  --muted: #15333a;
-  --accent: #1b3e46;
-  --muted-foreground: #9db8b6;
-  --border: #20434a;
-  --primary: var(--gold);
-  --primary-text: var(--gold);
-  --primary-foreground: var(--ink);
   --radius: 10px;
   --font-heading: "Iowan Old Style", "Palatino Linotype", Palatino, Georgia, serif;
+
+  /* It's always dusk on the screen. The light halves are only there to suit the look's own. */
+  --background: light-dark(white, #08181c);
+  --foreground: light-dark(black, #e9f1ec);
+  --card: light-dark(white, #0e252b);
+  --popover: light-dark(white, #0e252b);
+  --muted: light-dark(white, #142f36);
+  --accent: light-dark(white, #17343b);
+  --muted-foreground: light-dark(#444444, #9db8b6);
+  --border: light-dark(#dddddd, #20434a);
+  --input: light-dark(#666666, #6f959d);
+  --primary: #ffc95c;
+  --primary-foreground: #0a1c20;
 }
 
 /* Anything inside one of these can take that side's color. */
@@ -78,7 +69,7 @@ h1 {
 .stage > * { grid-area: 1 / 1 }
 
 button:not(.primary, .ghost) { border-color: var(--border); background: var(--muted) }
-button:not(.primary, .ghost, :disabled):hover { background: var(--accent) }
+button:not(.primary, .ghost, :disabled):hover { background: var(--border) }
 
 dialog { width: min(38rem, 100vw - 1.5rem) }
 dialog h3 { margin-block: 1rem 0.4rem; color: var(--muted-foreground); font-size: 0.85rem }

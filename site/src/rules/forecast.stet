@@ -2,7 +2,7 @@
 // the computer's players choose their throws by it.
 import ./grid { Cell, distance }
 import ./pond { Capture, Leaf, Pond }
-import ./rings { Ring, ring_life, strength, wave }
+import ./rings { Ring, ring_life, strength }
 import ./stones { Side }
 
 // How many rings of each side are under a cell on one turn.

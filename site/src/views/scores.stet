@@ -7,7 +7,7 @@ pub view Scores() {
   <div class="scores">
     <Score side={:gold}/>
     <p class="turn">
-      if session.game.is_over() { "Still water" } else { "Turn {session.turn_number}" }
+      if session.game.is_over() { "The end" } else { "Turn {session.turn_number}" }
     </p>
     <Score side={:violet}/>
   </div>
