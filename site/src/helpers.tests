@@ -14,9 +14,15 @@ pub fn open_game(saved: Str) -> BrowserTab {
 }
 
 // The canvas's pixel at the middle of a cell. Gold's bank is column -1.
-fn pixel_of(tab: BrowserTab, column: Int, row: Int, down: F64 = 0.0) -> (F64, F64) {
+fn pixel_of(
+  tab: BrowserTab,
+  column: Int,
+  row: Int,
+  across: F64 = 0.0,
+  down: F64 = 0.0,
+) -> (F64, F64) {
   scale = tab.bounding_box(css("canvas")).width / 1020.0
-  (F64(120 + 60 * column) * scale, (F64(54 + 60 * row) + down) * scale)
+  ((F64(120 + 60 * column) + across) * scale, (F64(54 + 60 * row) + down) * scale)
 }
 
 pub fn point_at_cell(tab: BrowserTab, column: Int, row: Int) {
@@ -34,8 +40,14 @@ fn symbol_for(color: TestColor) -> Str {
   if color.r < 100 { "." } else if color.b > color.g { "v" } else { "g" }
 }
 
-pub fn color_near(tab: BrowserTab, column: Int, row: Int, down: F64 = 0.0) -> TestColor {
-  (x, y) = pixel_of(tab, column, row, down: down)
+pub fn color_near(
+  tab: BrowserTab,
+  column: Int,
+  row: Int,
+  across: F64 = 0.0,
+  down: F64 = 0.0,
+) -> TestColor {
+  (x, y) = pixel_of(tab, column, row, across: across, down: down)
   tab.color_at(css("canvas"), x, y)
 }
 

@@ -64,3 +64,28 @@ test "looking ahead paints the rings where they will be, and a throw goes back t
   play(tab, 1, 3)
   expect tab.value("Look ahead") == "0" and painted_row(tab, 0) == "g.g.g.g.vLv.v."
 }
+
+test "a leaf's badge is in the color of the wave that's under it" {
+  // One of Violet's rings, round (9, 8), is passing under J.
+  tab = open_game(helpers.gold_about_to_win_b)
+  wait(500ms)
+  badge = List.filled_by(12, i => helpers.color_near(tab, 9, 6, across: F64(22 + i), down: 20.0))
+  expect badge.max_by(color => color.r) is some(figure) and figure.b > 200 and figure.g < 180
+}
+
+test "pointing at a figure lights the rings that make it, and dims the rest" {
+  tab = open_game(helpers.gold_about_to_win_b)
+  tab.hover(css(".lifts"))
+  wait(1s)
+  expect tab.is_visible("3 gold rings and 0 violet")
+
+  // The ring round (4, 0) passes through both B and (6, 0). The one through (11, 5) misses B.
+  expect helpers.color_near(tab, 6, 0).r > 150 and helpers.color_near(tab, 11, 5).r < 100
+}
+
+test "a stone is in the forecast from the moment that it's thrown" {
+  tab = open_game(helpers.gold_about_to_win_b)
+  expect tab.texts(css(".meetings li")).has("Turn 4 Gold takes B3")
+  helpers.start_throw(tab, 3, 4)
+  expect tab.is_visible("Turn 4") and not tab.texts(css(".meetings li")).has("Turn 4 Gold takes B3")
+}
