@@ -25,3 +25,13 @@ test "the game ends with its last leaf, even if there are stones left" {
   end = Game([near_leaf], [:gold, :gold, :violet]).played(short(2)).played(short(4))
   expect end.is_over() and end.thrower() is none
 }
+
+fn won(side: Side, weight: pond.Weight) -> Leaf {
+  Leaf { ..near_leaf, weight, capture: pond.Capture { side, turn: 0 } }
+}
+
+test "points decide who leads, and not the number of leaves" {
+  level = Game([won(:gold, 3)].repeat(4) + [won(:violet, 4)].repeat(3) + [far_leaf], [])
+  expect (level.pond.score(:gold), level.pond.score(:violet)) == (12, 12) and level.leader() is none
+  expect Game([won(:gold, 3), won(:violet, 4)], []).leader() == :violet
+}

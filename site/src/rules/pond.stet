@@ -13,6 +13,10 @@ pub data Leaf { key name: Text, cell: Cell, weight: Weight, capture: Capture? = 
 pub fn Leaf.label(self) -> Text { "{@name}{@weight}" }
 pub fn Leaf.is_afloat(self) -> Bool { @capture is none }
 
+pub spec fn Leaf.belongs_to(self, side: Side) -> Bool {
+  @capture is some(capture) and capture.side == side
+}
+
 // Whom a net wave of this height gives the leaf to.
 pub fn Leaf.lifted_by(self, net: Int) -> Side? {
   if net >= @weight { :gold } else if net <= -@weight { :violet } else { none }
@@ -89,6 +93,13 @@ pub fn Pond.advanced(self) -> Pond {
     }
   }
 
+  // A capture bears the number of the turn on which it happened.
+  claim every i, leaf in @leaves {
+    if leaf.capture is none and result.leaves[i].capture is some(capture) {
+      capture.turn == result.turn
+    }
+  }
+
   // Nobody ever loses a leaf that they've won.
   claim every i, leaf in @leaves { leaf.capture is none or result.leaves[i] == leaf }
 
@@ -118,7 +129,22 @@ pub fn Pond.after(self, turns: Int) -> Pond {
 }
 
 pub fn Pond.leaves_of(self, side: Side) -> List<Leaf> {
+  claim result == @leaves.filter(leaf => leaf.belongs_to(side))
+
   @leaves.filter(leaf => leaf.capture?.side == side)
 }
 
-pub fn Pond.score(self, side: Side) -> Int { @leaves_of(side).sum(leaf => Int(leaf.weight)) }
+pub fn Pond.score(self, side: Side) -> Int {
+  spec green = @leaves.count(leaf => leaf.belongs_to(side) and leaf.weight == 3)
+  spec red = @leaves.count(leaf => leaf.belongs_to(side) and leaf.weight == 4)
+  claim result == 3 * green + 4 * red
+
+  @leaves_of(side).sum(leaf => Int(leaf.weight))
+}
+
+// No leaf scores for both sides or while it's afloat, and no turn takes points away.
+pub proof fn points_are_safe(pond: Pond, side: Side) {
+  spec won = pond.leaves.filter(leaf => leaf.capture is not none)
+  claim pond.score(:gold) + pond.score(:violet) == won.sum(leaf => Int(leaf.weight))
+  claim pond.advanced().score(side) >= pond.score(side)
+}
