@@ -14,6 +14,9 @@ pub fn Ring.is_under(self, cell: Cell) -> Bool { distance(@center, cell) == @rad
 
 // Each touch of a stone starts a ring.
 pub fn rings_from(side: Side, throw: Throw, turn: Int) -> List<Ring> {
+  claim result.map(ring => ring.center) == throw.touches(side)
+  claim every ring in result { ring.side == side and ring.turn == turn and ring.radius == 0 }
+
   throw.touches(side).map(center => Ring { center, side, turn })
 }
 
