@@ -39,6 +39,9 @@ fn capture_within(pond: Pond, leaf: Leaf, turns: Int) -> Capture? {
 
 // There's an outlook for every leaf, in the pond's order, including those that have been won.
 pub fn forecast(pond: Pond) -> List<Outlook> {
+  claim result.size == pond.leaves.size
+  claim every i, outlook in result { outlook.leaf == pond.leaves[i] and outlook.swells.size == 6 }
+
   pond.leaves.map(leaf => Outlook {
     leaf,
     swells: List.filled_by(ring_life, i => swell_at(pond, leaf.cell, i + 1)),
@@ -92,6 +95,14 @@ pub proof fn forecast_comes_true(pond: Pond, index: Int, ahead: Int) {
   rings_arrive(pond, :gold, cell, ahead, 0)
   rings_arrive(pond, :violet, cell, ahead, 0)
   captures_happen(pond, index, 6)
+}
+
+// A leaf for which the forecast has no capture stays afloat on every turn that it covers.
+pub proof fn no_surprise(pond: Pond, index: Int, turns: Int) {
+  require 0 <= index < pond.leaves.size and 0 <= turns <= 6
+  claim if forecast(pond)[index].capture is none { pond.after(turns).leaves[index].capture is none }
+
+  captures_happen(pond, index, turns)
 }
 
 proof fn rings_arrive(pond: Pond, side: Side, cell: Cell, passed: Int, left: Int) {
