@@ -13,6 +13,9 @@ const pair_weights: List<Weight> = [4, 3, 3, 3, 3]
 const letters = "ABCDEFGHJK"
 
 pub fn duel(seed: Int) -> Game {
+  claim result.order.size == 20
+  claim every i, side in result.order { (side == :gold) == (i % 2 == 0) }
+
   Game(named(scatter(seed)), [Side.gold, Side.violet].repeat(stones_each))
 }
 

@@ -16,7 +16,10 @@ pub data Record { mode: Mode, seed: Int, throws: List<Throw> = [] }
 pub Record is Json
 
 // A turn has no throw once the stones have run out.
-pub data Turn { before: Game, throw: Throw?, after: Game }
+pub type Turn { pub readonly before: Game, pub readonly throw: Throw?, pub readonly after: Game }
+  claim not @before.is_over() and (@throw is none) == (@before.thrower() is none)
+  // The turn's stone lands, and then the water moves exactly once.
+  claim @after.pond == @before.splashed(@throw).advanced() and @after.order == @before.order
 
 pub fn Turn.number(self) -> Int { @after.pond.turn }
 
@@ -25,6 +28,9 @@ pub fn Turn.leaves_won(self) -> List<Leaf> {
 }
 
 pub fn Record.start(self) -> Game {
+  claim result.pond.turn == 0 and result.pond.rings.is_empty()
+  claim every leaf in result.pond.leaves { leaf.capture is none }
+
   if @mode is :puzzle(puzzle) { puzzle.start() } else { deal.duel(@seed) }
 }
 
@@ -60,8 +66,35 @@ fn Record.reply(self, game: Game) -> Throw? {
 
 // Every turn up to the next throw, or to the end of the game.
 pub fn Record.turns(self) -> List<Turn> {
+  spec stones = @start().order.size
+  spec reached = result.last()?.after else @start()
+
+  // Each turn takes up where the last left off, with the next of the saved throws.
+  claim every i, turn in result {
+    turn.before == (if i == 0 { @start() } else { result[i - 1].after })
+  }
+
+  claim every i, turn in result { turn.number() == i + 1 }
+  claim every i, turn in result {
+    if i < stones { i < @throws.size and turn.throw == @throws[i] } else { turn.throw is none }
+  }
+
+  // It stops only at the game's end, or for a throw that hasn't been made yet.
+  claim reached.is_over() or result.size == @throws.size < stones
+
   var game = @start(), turns = List<Turn>()
   while not game.is_over() {
+    invariant game == (turns.last()?.after else @start())
+    invariant game.pond.turn == turns.size and game.order == @start().order
+    invariant every i, turn in turns {
+      turn.before == (if i == 0 { @start() } else { turns[i - 1].after })
+    }
+
+    invariant every i, turn in turns { turn.number() == i + 1 }
+    invariant every i, turn in turns {
+      if i < stones { i < @throws.size and turn.throw == @throws[i] } else { turn.throw is none }
+    }
+
     var throw: Throw? = none
     if game.thrower() is not none { throw = @throws.get(turns.size) else break }
     after = game.played(throw)
