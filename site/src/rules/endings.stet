@@ -1,5 +1,7 @@
 // The proof that a game ends just when it should: not while a capture is due, and no later.
-import ./forecast { Meeting, Outlook, forecast, forecast_comes_true, no_surprise, schedule }
+import ./forecast {
+  Meeting, Outlook, fading_rings_lift_nothing, forecast, forecast_comes_true, no_surprise, schedule,
+}
 import ./game { Game }
 import ./pond { Leaf, Pond }
 
@@ -36,6 +38,16 @@ pub proof fn ends_on_time(game: Game) {
     outlook.capture == pond.after(6).leaves[i].capture
   } by {
     forecast_comes_true(pond, i, 1)
+  }
+}
+
+// The last stone's rings count on its own turn and on five more, and then the game is over.
+pub proof fn ends_with_its_rings(game: Game) {
+  claim if game.pond.turn >= game.order.size + 5 { game.is_over() }
+
+  if game.pond.turn >= game.order.size + 5 {
+    fading_rings_lift_nothing(game.pond)
+    empty_schedule(forecast(game.pond))
   }
 }
 

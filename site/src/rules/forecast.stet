@@ -105,6 +105,15 @@ pub proof fn no_surprise(pond: Pond, index: Int, turns: Int) {
   captures_happen(pond, index, turns)
 }
 
+pub proof fn fading_rings_lift_nothing(pond: Pond) {
+  require every ring in pond.rings { ring.radius == 6 }
+  claim every outlook in forecast(pond) { outlook.capture == outlook.leaf.capture }
+
+  prove every leaf in pond.leaves {
+    every turns in 0..=6 { capture_within(pond, leaf, turns) == leaf.capture }
+  }
+}
+
 proof fn rings_arrive(pond: Pond, side: Side, cell: Cell, passed: Int, left: Int) {
   require passed >= 0 and left >= 0 and passed + left <= ring_life
   claim arriving(pond.after(passed).rings, side, cell, left)

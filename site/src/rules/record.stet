@@ -2,6 +2,7 @@
 // nothing that's saved can describe a pond that breaks the rules.
 import json { Json }
 import ./deal
+import ./endings
 import ./game { Game }
 import ./pond { Leaf }
 import ./puzzles { Puzzle }
@@ -82,10 +83,13 @@ pub fn Record.turns(self) -> List<Turn> {
   // It stops only at the game's end, or for a throw that hasn't been made yet.
   claim reached.is_over() or result.size == @throws.size < stones
 
+  // No game outlasts the rings of its last stone.
+  claim result.size <= stones + 5
+
   var game = @start(), turns = List<Turn>()
   while not game.is_over() {
     invariant game == (turns.last()?.after else @start())
-    invariant game.pond.turn == turns.size and game.order == @start().order
+    invariant game.pond.turn == turns.size <= stones + 5 and game.order == @start().order
     invariant every i, turn in turns {
       turn.before == (if i == 0 { @start() } else { turns[i - 1].after })
     }
@@ -95,6 +99,7 @@ pub fn Record.turns(self) -> List<Turn> {
       if i < stones { i < @throws.size and turn.throw == @throws[i] } else { turn.throw is none }
     }
 
+    proof endings.ends_with_its_rings(game)
     var throw: Throw? = none
     if game.thrower() is not none { throw = @throws.get(turns.size) else break }
     after = game.played(throw)
@@ -105,7 +110,14 @@ pub fn Record.turns(self) -> List<Turn> {
   turns
 }
 
-pub fn Record.game(self) -> Game { @turns().last()?.after else @start() }
+pub fn Record.game(self) -> Game {
+  spec now = @turns().size
+  claim result.pond.turn == now and result.order == @start().order
+  claim if now == 0 { result == @start() } else { result == @turns()[now - 1].after }
+  claim result.thrower() is none or now == @throws.size
+
+  @turns().last()?.after else @start()
+}
 
 // Whether the person at the screen has beaten the computer, or solved the puzzle.
 pub fn Record.is_won(self) -> Bool {
