@@ -47,6 +47,9 @@ pub fn Record.name_of(self, side: Side) -> Text {
 }
 
 fn Record.is_persons_turn(self, game: Game) -> Bool {
+  claim if @mode is :duel(_) { result == (game.thrower() == :gold) }
+  claim if @mode == :friends { result == (game.thrower() is not none) }
+
   side = game.thrower() else return false
   match @mode {
     :duel(_) => side == :gold
@@ -57,6 +60,11 @@ fn Record.is_persons_turn(self, game: Game) -> Bool {
 
 // The computer's throw, if this turn is the computer's.
 fn Record.reply(self, game: Game) -> Throw? {
+  claim (result is none) == (game.thrower() is none or @is_persons_turn(game))
+  claim if @mode is :duel(rival) and result is some(throw) {
+    throw == rival.choose(game, :violet, @seed)
+  }
+
   side = try game.thrower()
   match @mode {
     :duel(rival) if side == :violet => rival.choose(game, side, @seed)
@@ -129,20 +137,54 @@ pub fn Record.is_won(self) -> Bool {
   }
 }
 
+// Whether this is the same game as an earlier one, with any new throws at the end.
+pub spec fn Record.continues(self, earlier: Record) -> Bool {
+  @mode == earlier.mode and @seed == earlier.seed and @throws.starts_with(earlier.throws)
+}
+
 // Adds any throws that the computer is due to make.
 pub fn Record.answered(take self) -> Record {
+  claim result.continues(old self)
+
+  // Nobody is left waiting for the computer.
+  claim result.reply(result.game()) is none
+
+  claim if (old self).reply((old self).game()) is some(throw) {
+    result.throws.get((old self).throws.size) == throw
+  } else {
+    result == old self
+  }
+
   while @reply(@game()) is some(throw) { @throws.push(throw) }
   self
 }
 
 // Adds a person's throw, and the computer's answer to it.
 pub fn Record.with_throw(self, throw: Throw) -> Record {
+  claim result.continues(self)
+  claim if @game().thrower() is none {
+    result == self
+  } else {
+    result.throws.get(@game().pond.turn) == throw
+  }
+
+  claim if @mode == :friends { result.throws.size <= @throws.size + 1 }
+  claim result.reply(result.game()) is none
+
   if @game().thrower() is none { return self }
   Record { ..self, throws: @throws + [throw] }.answered()
 }
 
 // Takes back a person's last throw, along with any answer to it. It's none if they haven't thrown.
 pub fn Record.undone(self) -> Record? {
+  claim (result is none) == every turn in @turns() { not @is_persons_turn(turn.before) }
+  claim if result is some(earlier) {
+    spec kept = earlier.throws.size
+    @continues(earlier)
+      and kept < @turns().size
+      and every i in kept..@turns().size { @is_persons_turn(@turns()[i].before) == (i == kept) }
+  }
+
   last = try @turns().find_last_where(turn => @is_persons_turn(turn.before))
   Record { ..self, throws: @throws[..last] }
 }
