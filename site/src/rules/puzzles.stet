@@ -69,6 +69,10 @@ pub fn Puzzle.given_throw(self, game: Game) -> Throw? {
 }
 
 pub fn Puzzle.is_solved(self, game: Game) -> Bool {
+  spec taken = game.pond.leaves.count(leaf => leaf.belongs_to(:gold))
+  spec has_lost_one = any leaf in game.pond.leaves { leaf.belongs_to(:violet) }
+  claim result == (game.is_over() and taken >= @goal and not has_lost_one)
+
   pond = game.pond
   game.is_over() and pond.leaves_of(:gold).size >= @goal and pond.leaves_of(:violet).is_empty()
 }

@@ -1,3 +1,5 @@
+import ./pond { Capture, Leaf }
+
 test "every puzzle can be solved, but not by most first throws" {
   set_time_limit(120s)
   puzzle = Puzzle.all[each(0..Puzzle.all.size)]
@@ -8,3 +10,50 @@ test "every puzzle can be solved, but not by most first throws" {
 }
 
 expect Puzzle.meet.next() == :cancel and Puzzle.harvest.next() is none
+
+// A game in which each side has taken this many leaves, and one more is afloat.
+fn having_taken(gold: Int, violet: Int, stones: [Side] = []) -> Game {
+  afloat = Leaf { name: "A", cell: Cell { column: 0, row: 0 }, weight: 3 }
+  winners = [Side.gold].repeat(gold) + [Side.violet].repeat(violet)
+  Game(
+    winners.map(side => Leaf { ..afloat, capture: Capture { side, turn: 0 } }) + [afloat],
+    stones,
+  )
+}
+
+test "a puzzle is solved at its goal, but not a leaf short, with a leaf lost, or before its end" {
+  // These are the numbers of leaves that the briefs ask for.
+  (puzzle, goal) = each(
+    (Puzzle.meet, 1),
+    (Puzzle.cancel, 0),
+    (Puzzle.pair, 2),
+    (Puzzle.tables, 2),
+    (Puzzle.crosswind, 3),
+    (Puzzle.harvest, 6),
+  )
+  for taken in 0..=7 {
+    expect puzzle.is_solved(having_taken(taken, 0)) == (taken >= goal)
+    expect not puzzle.is_solved(having_taken(taken, 1))
+    expect not puzzle.is_solved(having_taken(taken, 0, stones: [:gold]))
+  }
+}
+
+// How a puzzle that has one throw of yours ends.
+fn ending(puzzle: Puzzle, yours: Throw) -> Game {
+  var game = puzzle.start()
+  while not game.is_over() { game = game.played(puzzle.given_throw(game) else yours) }
+  game
+}
+
+fn tally(game: Game) -> (Int, Int) {
+  (game.pond.leaves_of(:gold).size, game.pond.leaves_of(:violet).size)
+}
+
+test "a throw that falls a leaf short, or lets the rival have one, doesn't solve it" {
+  solved = ending(:tables, Throw { row: 3, stride: 5 })
+  expect tally(solved) == (2, 0) and Puzzle.tables.is_solved(solved)
+  short = ending(:tables, Throw { row: 0, stride: 4 })
+  expect tally(short) == (1, 0) and not Puzzle.tables.is_solved(short)
+  shared = ending(:tables, Throw { row: 1, stride: 4 })
+  expect tally(shared) == (2, 1) and not Puzzle.tables.is_solved(shared)
+}

@@ -129,6 +129,13 @@ pub fn Record.game(self) -> Game {
 
 // Whether the person at the screen has beaten the computer, or solved the puzzle.
 pub fn Record.is_won(self) -> Bool {
+  spec is_ahead = @game().pond.score(:gold) > @game().pond.score(:violet)
+  claim if @mode is :puzzle(puzzle) {
+    result == puzzle.is_solved(@game())
+  } else {
+    result == (@mode != :friends and @game().is_over() and is_ahead)
+  }
+
   game = @game()
   game.is_over() and match @mode {
     :duel(_) => game.leader() == :gold

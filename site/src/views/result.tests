@@ -75,3 +75,11 @@ test "a hint says when a puzzle is lost, and after Undo the hints solve it" {
 
   expect tab.texts(css(".prompt")) == ["Solved. You 9, Rival 0."]
 }
+
+test "being ahead doesn't win a puzzle, if a leaf is missing or the rival has one" {
+  (square, score) = each((1, "You 3, Rival 0."), (2, "You 6, Rival 3."))
+  tab = open_game(`{"mode": {"puzzle": "tables"}, "seed": 1}`)
+  play(tab, square, 4)
+  expect tab.texts(css(".prompt")) == ["Not quite. {score}"]
+  expect tab.is_visible("Try again") and tab.stored(:local, "wins") is none
+}
