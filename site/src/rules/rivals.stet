@@ -55,8 +55,81 @@ fn Rival.best_of(self, game: Game, side: Side, throws: [Throw]) -> Throw {
   throws.max_by(throw => @rating(game, side, throw)) else panic("there are throws")
 }
 
-// The same position and seed always get the same answer, so Undo can't fish for a worse one.
+// The same turn and seed always get the same lines, so Undo can't fish for a worse answer.
+fn Rival.considered(self, turn: Int, seed: Int) -> List<Throw> {
+  claim result.size == @lines
+
+  var rng = random.stream(seed, turn)
+  rng.sample(all_throws(), @lines)
+}
+
 pub fn Rival.choose(self, game: Game, side: Side, seed: Int) -> Throw {
-  var rng = random.stream(seed, game.pond.turn)
-  @best_of(game, side, rng.sample(all_throws(), @lines))
+  spec lines = @considered(game.pond.turn, seed)
+  claim lines.has(result)
+  claim every line in lines { @rating(game, side, line) <= @rating(game, side, result) }
+
+  // It never passes over a line that would cancel one more meeting, or win one more leaf, at no
+  // cost to any other leaf.
+  claim if self != :heron {
+    every line in lines {
+      not outdoes(game.splashed(line), game.splashed(result), side)
+    }
+  }
+
+  throws = @considered(game.pond.turn, seed)
+  best = @best_of(game, side, throws)
+  prove every line in throws {
+    if self != :heron { not outdoes(game.splashed(line), game.splashed(best), side) }
+  } by {
+    outdoing_rates_higher(game.splashed(line), game.splashed(best), side)
+  }
+
+  best
+}
+
+// How a leaf fares for a side, from worst to best: lost by the end of this turn, due to be lost,
+// left afloat, due to be won, or won by the end of this turn.
+spec fn fate(outlook: Outlook, side: Side, turn: Int) -> Int {
+  capture = outlook.capture else return 0
+  if capture.side == side {
+    if capture.turn <= turn { 2 } else { 1 }
+  } else {
+    if capture.turn <= turn { -2 } else { -1 }
+  }
+}
+
+// Whether one pond's forecast is better than another's at some leaf, and worse at none.
+spec fn outdoes(better: Pond, worse: Pond, side: Side) -> Bool {
+  (highs, lows, turn) = (forecast(better), forecast(worse), better.turn + 1)
+  (every i in 0..highs.size { fate(highs[i], side, turn) >= fate(lows[i], side, turn) })
+    and any i in 0..highs.size { fate(highs[i], side, turn) > fate(lows[i], side, turn) }
+}
+
+proof fn outdoing_rates_higher(better: Pond, worse: Pond, side: Side) {
+  require better.turn == worse.turn and better.leaves == worse.leaves
+  claim if outdoes(better, worse, side) { prospects(better, side).0 > prospects(worse, side).0 }
+
+  if outdoes(better, worse, side) {
+    values_follow_fates(forecast(better), forecast(worse), side, better.turn + 1)
+  }
+}
+
+proof fn values_follow_fates(highs: [Outlook], lows: [Outlook], side: Side, turn: Int) {
+  require highs.size == lows.size
+  require every i in 0..highs.size {
+    highs[i].leaf == lows[i].leaf and fate(highs[i], side, turn) >= fate(lows[i], side, turn)
+  }
+
+  spec gain = side.sign() * (
+    highs.sum(outlook => leaf_value(outlook, turn)) - lows.sum(outlook => leaf_value(outlook, turn))
+  )
+  claim gain >= 0
+  claim every i in 0..highs.size {
+    if fate(highs[i], side, turn) > fate(lows[i], side, turn) { gain > 0 }
+  }
+
+  if highs.size > 0 {
+    last = highs.size - 1
+    values_follow_fates(highs[..last], lows[..last], side, turn)
+  }
 }
