@@ -35,12 +35,22 @@ fn groundwork(outlook: Outlook) -> Int {
 // How good the forecast is for a side. Leaves come first, and groundwork breaks a tie. Cancelling
 // the other side's meeting gains just as much as making one.
 fn prospects(pond: Pond, side: Side) -> (Int, Int) {
+  claim result.0 == worth(pond, side)
+
   outlooks = forecast(pond)
   leaves = outlooks.sum(outlook => leaf_value(outlook, pond.turn + 1))
   (side.sign() * leaves, side.sign() * outlooks.sum(groundwork))
 }
 
 fn Rival.rating(self, game: Game, side: Side, throw: Throw) -> (Int, Int) {
+  claim if self == :heron {
+    spec after = game.played(throw)
+    (every reply: Throw { result.0 <= worth(after.splashed(reply), side) })
+      and any reply: Throw { result.0 == worth(after.splashed(reply), side) }
+  } else {
+    result.0 == worth(game.splashed(throw), side)
+  }
+
   if not @expects_reply { return prospects(game.splashed(throw), side) }
   next = game.played(throw)
   all_throws().map(reply => prospects(next.splashed(reply), side)).min()
@@ -57,10 +67,15 @@ fn Rival.best_of(self, game: Game, side: Side, throws: [Throw]) -> Throw {
 
 // The same turn and seed always get the same lines, so Undo can't fish for a worse answer.
 fn Rival.considered(self, turn: Int, seed: Int) -> List<Throw> {
-  claim result.size == @lines
+  claim result.size == @lines and result.all_distinct(line => line)
+  claim if self is :otter | :heron {
+    every line: Throw { result.has(line) }
+  }
 
   var rng = random.stream(seed, turn)
-  rng.sample(all_throws(), @lines)
+  lines = rng.sample(all_throws(), @lines)
+  proof pigeonhole(lines, line => line, all_throws())
+  lines
 }
 
 pub fn Rival.choose(self, game: Game, side: Side, seed: Int) -> Throw {
@@ -76,12 +91,29 @@ pub fn Rival.choose(self, game: Game, side: Side, seed: Int) -> Throw {
     }
   }
 
+  // The Heron may, but only if that line has a reply which leaves it no better off than any reply
+  // to its own.
+  claim if self == :heron {
+    every line: Throw {
+      any reply: Throw {
+        every other: Throw {
+          worth(game.played(line).splashed(reply), side)
+            <= worth(game.played(result).splashed(other), side)
+        }
+      }
+    }
+  }
+
   throws = @considered(game.pond.turn, seed)
   best = @best_of(game, side, throws)
   prove every line in throws {
     if self != :heron { not outdoes(game.splashed(line), game.splashed(best), side) }
   } by {
-    outdoing_rates_higher(game.splashed(line), game.splashed(best), side)
+    outdoing_is_worth_more(game.splashed(line), game.splashed(best), side)
+  }
+
+  prove if self == :heron {
+    every line: Throw { @rating(game, side, line).0 <= @rating(game, side, best).0 }
   }
 
   best
@@ -105,31 +137,46 @@ spec fn outdoes(better: Pond, worse: Pond, side: Side) -> Bool {
     and any i in 0..highs.size { fate(highs[i], side, turn) > fate(lows[i], side, turn) }
 }
 
-proof fn outdoing_rates_higher(better: Pond, worse: Pond, side: Side) {
-  require better.turn == worse.turn and better.leaves == worse.leaves
-  claim if outdoes(better, worse, side) { prospects(better, side).0 > prospects(worse, side).0 }
-
-  if outdoes(better, worse, side) {
-    values_follow_fates(forecast(better), forecast(worse), side, better.turn + 1)
+spec fn leaf_worth(outlook: Outlook, side: Side, turn: Int) -> Int {
+  outlook.leaf.weight * match fate(outlook, side, turn) {
+    2 => sure_value
+    1 => scheduled_value
+    0 => 0
+    -1 => -scheduled_value
+    else => -sure_value
   }
 }
 
-proof fn values_follow_fates(highs: [Outlook], lows: [Outlook], side: Side, turn: Int) {
+spec fn worth(pond: Pond, side: Side) -> Int {
+  forecast(pond).sum(outlook => leaf_worth(outlook, side, pond.turn + 1))
+}
+
+proof fn outdoing_is_worth_more(better: Pond, worse: Pond, side: Side) {
+  require better.turn == worse.turn and better.leaves.size == worse.leaves.size
+  require every i, leaf in better.leaves { leaf.weight == worse.leaves[i].weight }
+  claim if outdoes(better, worse, side) { worth(better, side) > worth(worse, side) }
+
+  if outdoes(better, worse, side) {
+    worth_follows_fates(forecast(better), forecast(worse), side, better.turn + 1)
+  }
+}
+
+proof fn worth_follows_fates(highs: [Outlook], lows: [Outlook], side: Side, turn: Int) {
   require highs.size == lows.size
   require every i in 0..highs.size {
-    highs[i].leaf == lows[i].leaf and fate(highs[i], side, turn) >= fate(lows[i], side, turn)
+    highs[i].leaf.weight == lows[i].leaf.weight
+      and fate(highs[i], side, turn) >= fate(lows[i], side, turn)
   }
 
-  spec gain = side.sign() * (
-    highs.sum(outlook => leaf_value(outlook, turn)) - lows.sum(outlook => leaf_value(outlook, turn))
-  )
-  claim gain >= 0
+  spec high = highs.sum(outlook => leaf_worth(outlook, side, turn))
+  spec low = lows.sum(outlook => leaf_worth(outlook, side, turn))
+  claim high >= low
   claim every i in 0..highs.size {
-    if fate(highs[i], side, turn) > fate(lows[i], side, turn) { gain > 0 }
+    if fate(highs[i], side, turn) > fate(lows[i], side, turn) { high > low }
   }
 
   if highs.size > 0 {
     last = highs.size - 1
-    values_follow_fates(highs[..last], lows[..last], side, turn)
+    worth_follows_fates(highs[..last], lows[..last], side, turn)
   }
 }

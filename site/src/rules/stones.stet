@@ -22,6 +22,9 @@ pub data Throw { row: Row, stride: Stride }
 pub Throw is Json
 
 pub fn all_throws() -> List<Throw> {
+  claim result.size == 27 and result.all_distinct(throw => throw)
+  claim every throw: Throw { result.has(throw) }
+
   List.filled_by(grid.rows * strides.size, i => {
     Throw { row: i / strides.size, stride: strides[i % strides.size] }
   })
