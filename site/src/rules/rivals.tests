@@ -1,6 +1,7 @@
 import ./deal
 import ./grid { Cell }
 import ./pond { Leaf }
+import ./record { Record, Turn }
 
 // A pond with one leaf, and with one stone left for Violet.
 fn last_stone(cell: Cell, earlier: Side, first: Throw, second: Throw) -> Game {
@@ -53,4 +54,69 @@ test "each rival outscores the one before it, even throwing second" {
   rank = each(1..Rival.all.size)
   margins = List.filled_by(10, seed => violet_margin(Rival.all[rank - 1], Rival.all[rank], seed))
   expect margins.sum() > 0
+}
+
+// Violet's turns in a whole duel, played as the page plays it, with the Otter throwing for Gold.
+fn answers_of(rival: Rival, seed: Int) -> List<Turn> {
+  var duel = Record { mode: :duel(rival), seed }
+  while not duel.game().is_over() {
+    duel = duel.with_throw(Rival.otter.choose(duel.game(), :gold, seed))
+  }
+
+  duel.turns().filter(turn => turn.before.thrower() == :violet)
+}
+
+// The points that a side will gain if nobody throws. This moves the water, and reads no forecast.
+fn gain(pond: Pond, side: Side) -> Int { pond.after(6).score(side) - pond.score(side) }
+
+test "in a duel, a rival with no leaf to win cancels all that's due, if one of its lines can" {
+  set_time_limit(120s)
+  rival = each(Rival.duckling, Rival.frog, Rival.otter)
+  var cancelled = 0
+  for seed in 0..30 {
+    for turn in answers_of(rival, seed) {
+      game = turn.before
+      if gain(game.pond, :gold) == 0 { continue }
+      ponds = rival.considered(game.pond.turn, seed).map(line => game.splashed(line))
+      if ponds.any(pond => gain(pond, :violet) > 0) or ponds.all(pond => gain(pond, :gold) > 0) {
+        continue
+      }
+
+      expect gain(game.splashed(turn.throw), :gold) == 0
+      cancelled += 1
+    }
+  }
+
+  expect cancelled >= 10
+}
+
+// Violet's lead, in which a point counts 5 if it's won by the end of this turn, and 3 if later.
+fn plain_lead(pond: Pond) -> Int {
+  (soon, late) = (pond.after(1), pond.after(6))
+  sure = soon.score(:violet) - soon.score(:gold)
+  5 * sure + 3 * (late.score(:violet) - late.score(:gold) - sure)
+}
+
+fn plain_rating(rival: Rival, game: Game, line: Throw?) -> Int? {
+  if rival != :heron { return plain_lead(game.splashed(line)) }
+  next = game.played(line)
+  all_throws().map(reply => plain_lead(next.splashed(reply))).min()
+}
+
+test "in a duel, a rival answers a meeting with the line that the water shows to be its best" {
+  set_time_limit(120s)
+  rival = Rival.all[each(0..Rival.all.size)]
+  var cancelled = 0
+  for seed in 0..10 {
+    for turn in answers_of(rival, seed) {
+      game = turn.before
+      if gain(game.pond, :gold) == 0 { continue }
+      ratings =
+        rival.considered(game.pond.turn, seed).filter_map(line => plain_rating(rival, game, line))
+      expect plain_rating(rival, game, turn.throw) == ratings.max()
+      if gain(game.splashed(turn.throw), :gold) < gain(game.pond, :gold) { cancelled += 1 }
+    }
+  }
+
+  expect cancelled >= 3
 }
