@@ -1,4 +1,4 @@
-import test_tabs { css, wait }
+import test_tabs { BrowserTab, css, wait }
 import ../helpers { open_game, painted_row, play, point_at_cell }
 
 with test_tabs
@@ -25,6 +25,92 @@ test "the table has the net wave under every leaf, on every turn" {
     "K3 −1 −1 · · · ·",
   ]
   expect tab.texts(css(".meetings li")) == ["No meeting is strong enough to lift a leaf."]
+}
+
+// The table's rows, with [] round an outlined figure, ! after one that lifts its leaf, and ~ after
+// one that's dimmed because the leaf will have gone.
+fn marked_table(tab: BrowserTab) -> List<Text> {
+  var marked = List<Text>()
+  for row, text in tab.texts(css("tbody tr")) {
+    var cells = text.split(' ').list().map(cell => "{cell}")
+    for column in 1..cells.size {
+      figure = css("tbody tr:nth-child({row + 1}) > :nth-child({column + 1}) .wave")
+      classes = tab.attribute(figure, "class") else panic("every figure has a class")
+      if classes.contains("lifts") { cells[column] += "!" }
+      if classes.contains("too-late") { cells[column] += "~" }
+      if classes.contains("changed") { cells[column] = "[{cells[column]}]" }
+      expect classes.contains("gold") == cells[column].contains("+")
+      expect classes.contains("violet") == cells[column].contains("−")
+    }
+
+    marked.push(cells.join(" "))
+  }
+
+  marked
+}
+
+// Gold has won B, and has meetings due at H and K. The tables for this position come from a
+// separate calculation by the README's rules, and weren't copied from the page.
+fn open_on_turn_8() -> BrowserTab {
+  open_game(helpers.saved_game(:friends, [(6, 3), (8, 3), (0, 3), (8, 3), (8, 5), (6, 5), (4, 5)]))
+}
+
+test "a leaf that's been won has no row, and each of the others keeps its own figures" {
+  tab = open_on_turn_8()
+  expect tab.texts(css("thead tr")) == ["Turn 8 9 10 11 12 13"]
+  expect marked_table(tab) == [
+    "A3 +1 +1 +1 · +1 ·",
+    "C4 0 −2 +1 · · ·",
+    "D3 −1 −1 0 · +1 ·",
+    "E3 −2 0 +2 −1 +1 ·",
+    "F3 · +1 −1 +1 · ·",
+    "G3 · · +2 −1 +2 ·",
+    "H4 +4! −1~ +3~ +1~ ·~ ·~",
+    "J3 +2 +1 +1 +1 · ·",
+    "K3 +1 −2 +3! ·~ ·~ ·~",
+  ]
+  expect tab.texts(css(".meetings li")) == ["Turn 8 Gold takes H4", "Turn 10 Gold takes K3"]
+}
+
+test "with a line chosen, the table outlines just what it changes, and the throw makes it so" {
+  tab = open_on_turn_8()
+  tab.click("Square 6")
+  tab.click("Stride 5")
+  expect tab.texts(css("thead tr")) == ["Turn 8 9 10 11 12 13"]
+  expect marked_table(tab) == [
+    "A3 [0] [0] [0] · +1 ·",
+    "C4 [−1] [−3] +1 [−1] [−1] ·",
+    "D3 −1 −1 [−1] [−1] [0] [−1]",
+    "E3 −2 [−1] +2 [−3!] +1~ [−1~]",
+    "F3 · +1 −1 [−1] · [−1]",
+    "G3 · · +2 −1 [+1] [−1]",
+    "H4 [+3] −1 +3 [0] · ·",
+    "J3 [+1] +1 +1 [0] · ·",
+    "K3 +1 −2 +3! [−1~] ·~ ·~",
+  ]
+  expect tab.texts(css(".meetings li"))
+    == ["Turn 10 Gold takes K3", "Turn 11 Violet takes E3", "Stopped Gold takes H4"]
+
+  // The prompt is about the stones that have really been thrown.
+  expect tab.texts(css(".prompt"))
+    == ["Violet's turn. Gold will take H4 and K3 unless you cancel the wave."]
+
+  tab.click("Throw")
+  wait(5s)
+  expect tab.texts(css("thead tr")) == ["Turn 9 10 11 12 13 14"]
+  expect marked_table(tab) == [
+    "A3 0 0 · +1 · ·",
+    "C4 −3 +1 −1 −1 · ·",
+    "D3 −1 −1 −1 0 −1 ·",
+    "E3 −1 +2 −3! +1~ −1~ ·~",
+    "F3 +1 −1 −1 · −1 ·",
+    "G3 · +2 −1 +1 −1 ·",
+    "H4 −1 +3 0 · · ·",
+    "J3 +1 +1 0 · · ·",
+    "K3 −2 +3! −1~ ·~ ·~ ·~",
+  ]
+  expect tab.texts(css(".meetings li")) == ["Turn 10 Gold takes K3", "Turn 11 Violet takes E3"]
+  expect tab.texts(css(".points")) == ["3", "0"]
 }
 
 test "a line under the mouse shows what it would cancel, until the mouse leaves" {
