@@ -1,15 +1,14 @@
 import json
 import test_tabs { BrowserTab, TestColor, css, open_blank_tab, wait }
-import ./rules/grid { Row }
 import ./rules/record { Mode, Record }
-import ./rules/stones { Stride, Throw }
+import ./rules/stones { Throw }
 
 // B3 is at column 4 of row 2. Gold's first stone starts two rings four cells from it, Violet's
 // stays far off, and Gold's second starts a ring two cells from it.
 pub const gold_about_to_win_b = `{"mode": "friends", "seed": 1, "throws": [{"row": 6, "stride": 3}, {"row": 8, "stride": 3}, {"row": 0, "stride": 3}]}`
 
 // What's saved for a game on the deal of seed 1, after these rows and strides have been thrown.
-pub fn saved_game(mode: Mode, lines: [(Row, Stride)]) -> Text {
+pub fn saved_game(mode: Mode, lines: [(Int, Int)]) -> Text {
   json.encode(Record { mode, seed: 1, throws: lines.map(((row, stride)) => Throw { row, stride }) })
 }
 

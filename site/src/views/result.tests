@@ -1,6 +1,6 @@
 import json
 import test_tabs { css, role }
-import ../helpers { open_game, play, start_game, start_throw }
+import ../helpers { open_game, play, saved_game, start_game, start_throw }
 import ../rules/record { Record }
 import ../rules/stones { Throw }
 
@@ -23,6 +23,47 @@ test "the last stone ends the game, and Play again deals another" {
   tab.click("Play again")
   expect tab.is_visible("Turn 1") and tab.count(css("tbody tr")) == 10
   expect tab.texts(css(".score h2")) == ["Gold", "Violet"]
+}
+
+// The first sixteen throws of that game, which leave Gold 3 points ahead.
+fn quiet_start() -> List<(Int, Int)> { [(6, 3), (8, 3)] + [(0, 3), (8, 3)].repeat(7) }
+
+test "a meeting three turns after the last stone levels the game, which is a draw" {
+  tab = open_game(saved_game(:friends, quiet_start() + [(3, 3), (4, 5), (5, 4)]))
+  start_throw(tab, 6, 4)
+  test_tabs.wait(2s)
+  expect tab.texts(css(".prompt")) == ["The stones are gone, and the rings roll on…"]
+  expect tab.texts(css(".points")) == ["3", "0"] and tab.count(css(".result")) == 0
+  test_tabs.wait(5s)
+  expect tab.texts(css(".result :is(h2, p)")) == ["A draw", "Gold 3, Violet 3."]
+  expect tab.texts(css(".prompt")) == ["A draw. Gold 3, Violet 3."] and tab.is_visible("The end")
+  expect tab.texts(css(".history li"))[0] == "23 The rings roll on. Violet takes F3."
+}
+
+test "Violet wins with one red leaf against one green" {
+  tab = open_game(saved_game(:friends, quiet_start() + [(1, 3), (0, 5), (0, 3)]))
+  play(tab, 6, 5)
+  expect tab.texts(css(".result.violet :is(h2, p)")) == ["Violet wins", "Gold 3, Violet 4."]
+  expect tab.texts(css(".points")) == ["3", "4"] and tab.texts(css(".violet .won .leaf")) == ["C4"]
+  expect tab.stored(:local, "wins") is none
+}
+
+test "a duel is lost, drawn or won by its last stone, and only a win marks the rival as beaten" {
+  // Each score has the most that any of the Otter's last lines can get.
+  (square, stride, verdict, score) = each(
+    (1, 3, "Otter wins", "You 3, Otter 6."),
+    (4, 4, "A draw", "You 3, Otter 3."),
+    (2, 4, "You win", "You 6, Otter 3."),
+  )
+  tab = open_game(saved_game(:duel(:otter), quiet_start() + [(0, 3), (8, 3)]))
+  play(tab, square, stride)
+  test_tabs.wait(5s)
+  expect tab.texts(css(".result :is(h2, p)")) == [verdict, score]
+  tab.reload()
+  expect tab.texts(css(".prompt")) == ["{verdict}. {score}"]
+  tab.click("Other games")
+  beaten = tab.texts(css(".choice:has(.badge) strong"))
+  expect if verdict == "You win" { beaten == ["Otter Won"] } else { beaten.is_empty() }
 }
 
 test "a new game that's begun while a stone is in the air has nothing of the old one" {
