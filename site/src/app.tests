@@ -109,6 +109,28 @@ test "two tabs play one game, and each drops its line when the other moves" {
   expect first.is_visible("Turn 1") and first.is_enabled("Square 1")
 }
 
+test "a throw in one tab, while the other's stone is in the air, leaves both with both stones" {
+  first = open_game(friends)
+  second = open_tab("/")
+  second.set_frame_rate(2)
+  start_throw(first, 1, 5)
+  wait(100ms)
+  expect first.is_visible("Gold throws…")
+  start_throw(second, 9, 3)
+  wait(5s)
+  for tab in [first, second] {
+    expect tab.texts(css(".history li"))
+      == ["2 Violet throws from square 9, stride 3.", "1 Gold throws from square 1, stride 5."]
+    expect tab.is_visible("Turn 3") and tab.is_enabled("Square 1")
+  }
+}
+
+test "a duel that's saved on the rival's turn opens on yours" {
+  tab = open_game(helpers.saved_game(:duel(:otter), [(6, 3), (8, 3), (0, 3)]))
+  expect tab.is_visible("Turn 5") and tab.texts(css(".score.throwing h2")) == ["You"]
+  expect tab.texts(css(".history li"))[0].contains("That stops the wave at B3.")
+}
+
 test "keys do nothing to the game while the rules are open" {
   tab = open_game(helpers.gold_about_to_win_b)
   tab.click("How to play")
