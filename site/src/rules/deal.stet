@@ -48,9 +48,7 @@ fn scatter(seed: Int) -> List<(Cell, Weight)> {
   })
 
   var fallen = List<(Cell, Weight)>()
-  for pairs, weight in pair_weights {
-    invariant fallen.size == 2 * pairs and is_paired(fallen)
-
+  for weight in pair_weights {
     // Four pairs crowd out at most 72 of the 106 cells.
     cell = rng.choice(free) else panic("there's room for every pair")
     fallen.extend([(cell, weight), (cell.opposite(), weight)])

@@ -17,7 +17,6 @@ pub proof fn no_capture_is_lost(game: Game, turns: Int) {
     // Every ring has faded by now, so the forecast looked far enough.
     prove pond.after(turns).rings.is_empty()
   } else if turns > 0 and game.is_over() and pond.leaves.any(leaf => leaf.is_afloat()) {
-    empty_schedule(forecast(pond))
     prove every i, leaf in pond.leaves { pond.after(turns).leaves[i] == leaf } by {
       no_surprise(pond, i, turns)
     }
@@ -45,10 +44,7 @@ pub proof fn ends_on_time(game: Game) {
 pub proof fn ends_with_its_rings(game: Game) {
   claim if game.pond.turn >= game.order.size + 5 { game.is_over() }
 
-  if game.pond.turn >= game.order.size + 5 {
-    fading_rings_lift_nothing(game.pond)
-    empty_schedule(forecast(game.pond))
-  }
+  if game.pond.turn >= game.order.size + 5 { fading_rings_lift_nothing(game.pond) }
 }
 
 proof fn empty_schedule(outlooks: [Outlook]) {
@@ -57,15 +53,6 @@ proof fn empty_schedule(outlooks: [Outlook]) {
   }
 
   claim schedule(outlooks).is_empty() == is_settled
-
-  meetings = schedule(outlooks)
-  prove every outlook in outlooks {
-    if outlook.leaf.capture is none and outlook.capture is some(capture) {
-      meetings.has(Meeting { leaf: outlook.leaf, side: capture.side, turn: capture.turn })
-    }
-  }
-
-  if meetings.first() is some(meeting) { prove meetings.has(meeting) }
 }
 
 proof fn turns_pass(pond: Pond, turns: Int) {

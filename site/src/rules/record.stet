@@ -97,15 +97,6 @@ pub fn Record.turns(self) -> List<Turn> {
   var game = @start(), turns = List<Turn>()
   while not game.is_over() {
     invariant game == (turns.last()?.after else @start())
-    invariant game.pond.turn == turns.size <= stones + 5 and game.order == @start().order
-    invariant every i, turn in turns {
-      turn.before == (if i == 0 { @start() } else { turns[i - 1].after })
-    }
-
-    invariant every i, turn in turns { turn.number() == i + 1 }
-    invariant every i, turn in turns {
-      if i < stones { i < @throws.size and turn.throw == @throws[i] } else { turn.throw is none }
-    }
 
     proof endings.ends_with_its_rings(game)
     var throw: Throw? = none

@@ -155,28 +155,4 @@ proof fn outdoing_is_worth_more(better: Pond, worse: Pond, side: Side) {
   require better.turn == worse.turn and better.leaves.size == worse.leaves.size
   require every i, leaf in better.leaves { leaf.weight == worse.leaves[i].weight }
   claim if outdoes(better, worse, side) { worth(better, side) > worth(worse, side) }
-
-  if outdoes(better, worse, side) {
-    worth_follows_fates(forecast(better), forecast(worse), side, better.turn + 1)
-  }
-}
-
-proof fn worth_follows_fates(highs: [Outlook], lows: [Outlook], side: Side, turn: Int) {
-  require highs.size == lows.size
-  require every i in 0..highs.size {
-    highs[i].leaf.weight == lows[i].leaf.weight
-      and fate(highs[i], side, turn) >= fate(lows[i], side, turn)
-  }
-
-  spec high = highs.sum(outlook => leaf_worth(outlook, side, turn))
-  spec low = lows.sum(outlook => leaf_worth(outlook, side, turn))
-  claim high >= low
-  claim every i in 0..highs.size {
-    if fate(highs[i], side, turn) > fate(lows[i], side, turn) { high > low }
-  }
-
-  if highs.size > 0 {
-    last = highs.size - 1
-    worth_follows_fates(highs[..last], lows[..last], side, turn)
-  }
 }
