@@ -16,6 +16,8 @@ pub fn all_cells() -> List<Cell> {
 pub fn Cell.opposite(self) -> Cell { Cell { column: columns - 1 - @column, row: rows - 1 - @row } }
 
 pub fn squared_distance(a: Cell, b: Cell) -> Int {
+  claim result == (a.column - b.column).pow(2) + (a.row - b.row).pow(2)
+
   (across, down) = (a.column - b.column, a.row - b.row)
   across * across + down * down
 }

@@ -31,6 +31,7 @@ pub fn Turn.leaves_won(self) -> List<Leaf> {
 pub fn Record.start(self) -> Game {
   claim result.pond.turn == 0 and result.pond.rings.is_empty()
   claim every leaf in result.pond.leaves { leaf.capture is none }
+  claim if @mode is not :puzzle(_) { result == deal.duel(@seed) }
 
   if @mode is :puzzle(puzzle) { puzzle.start() } else { deal.duel(@seed) }
 }

@@ -147,6 +147,7 @@ spec fn leaf_worth(outlook: Outlook, side: Side, turn: Int) -> Int {
   }
 }
 
+// The leaves that the forecast gives a side, less those that it gives the other side.
 spec fn worth(pond: Pond, side: Side) -> Int {
   forecast(pond).sum(outlook => leaf_worth(outlook, side, pond.turn + 1))
 }
