@@ -1,6 +1,6 @@
 // The proof that a game ends just when it should: not while a capture is due, and no later.
 import ./forecast {
-  Meeting, Outlook, fading_rings_lift_nothing, forecast, forecast_comes_true, no_surprise, schedule,
+  Outlook, fading_rings_lift_nothing, forecast, forecast_comes_true, no_surprise, schedule,
 }
 import ./game { Game }
 import ./pond { Leaf, Pond }
