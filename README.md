@@ -35,7 +35,10 @@ browser as you play.
 
 ## What's proved
 
-These hold for every pond and throw, whenever the code returns an answer.
+These hold for every pond and throw, whenever the code returns an answer. It isn't proved that it
+always does.
+
+**The water**
 
 - A stone touches the water along its row, at those shrinking intervals, and each touch starts one
   ring for its side. Distances are rounded to the nearest cell.
@@ -45,20 +48,53 @@ These hold for every pond and throw, whenever the code returns an answer.
 - No stone can win a leaf alone. Every capture has the winner's rings from two different turns.
 - The forecast comes true. If nobody throws again, each of its counts of rings is what happens on
   that turn, and so is each capture. The list of meetings has just those captures, soonest first.
-- Of the throws that a rival considers, it makes one that it rates highest.
-- The leader is the side with the higher score.
+
+**A game**
+
+- A duel has ten leaves, and its deal is the same from both banks. The sides take turns with ten
+  stones each, Gold first.
+- A turn adds the rings of its own stone and no others, for the side whose turn it is.
+- A saved game is played again from still water, with its throws in order, and the water moves exactly
+  once for each turn. That stops only at the game's end, or at a throw that hasn't been made yet.
+- A game goes on just while a leaf is afloat, and there's a stone to throw or a capture to come. Once
+  it's over, no amount of waiting would take another leaf. It ends within five turns of the last stone.
+- A side's score is 3 for each green leaf that it has won and 4 for each red one, and no turn lowers
+  it. The leader is the side with the higher score, and you've beaten a rival only if you lead at the
+  end.
+- A puzzle is solved exactly when it's over, you have at least its goal, and the rival has no leaf.
+- Your throw is added as this turn's, changes no earlier one, and never leaves it the computer's turn.
+  Undo cuts the throws back to just before a person's last one.
+
+**The rivals**
+
+- A rival makes the throw that it rates highest, of the lines that it considers. The Otter and the
+  Heron consider all 27.
+- It rates a line first by the leaves that the page's own `forecast` gives to each side, so cancelling
+  a meeting gains as much as making one.
+- The Duckling, the Frog and the Otter never pass over one of their lines that would cancel one more
+  meeting, or win one more leaf, and leave them no worse off at any other leaf.
+- The Heron picks a line whose worst reply leaves it best off. So it may leave a meeting alone, if
+  cancelling would do no better against your best reply.
 
 ## What's only tested
 
-- How a rival rates a throw, for which it calls the same `forecast` as the page. On ponds with one
-  leaf, the Otter and the Heron cancel a meeting whenever a throw can, and the Otter takes the leaf
-  whenever a throw can. Over ten deals, each rival outscores the one before it.
-- Adding up the score, the order of turns, and when a game ends.
-- That a deal is the same from both banks, and that each puzzle can be solved.
-- Everything on the screen: the forecast's table, the painted waves and leaves, the commentary, the
-  mouse, touch and keys, Undo, hints, saving, and two tabs on one game.
+The proofs stop at the values in site/src/rules. No proof covers what the page passes to them, the
+browser's storage, or what's drawn.
 
-No test checks how the animation looks or what the sounds are like.
+- How a rival breaks a tie between lines, and so how well it plays. The only check of that is that,
+  over ten deals, each rival outscores the one before it.
+- That a rival answers each throw just once, and that Undo then gives back the same game as before.
+- That a deal's leaves don't touch, and what they're worth in all.
+- That each puzzle's goal is the one in its brief, that it can be solved, and that hints help.
+- Everything on the screen: the painted waves and leaves, the commentary, the mouse, touch and keys,
+  saving, and two tabs on one game. The forecast's table is read back whole with a leaf won, with a
+  line chosen, and after that line is thrown. Games are played to a win for each side, and to a draw.
+
+Tests also back up the proofs. They compare each turn and forecast of whole duels with a plain model
+of the rules, and each rival's answers to meetings with what comes of moving the water.
+
+No test checks how the animation looks or what the sounds are like. A saved game's rows and strides
+are checked at run time, as it's read, and one that can't be read gives a fresh duel.
 
 ## The code
 
