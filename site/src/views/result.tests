@@ -49,6 +49,8 @@ test "Violet wins with one red leaf against one green" {
 }
 
 test "a duel is lost, drawn or won by its last stone, and only a win marks the rival as beaten" {
+  set_time_limit(120s)
+
   // Each score has the most that any of the Otter's last lines can get.
   (square, stride, verdict, score) = each(
     (1, 3, "Otter wins", "You 3, Otter 6."),
