@@ -25,6 +25,14 @@ test "the last stone ends the game, and Play again deals another" {
   expect tab.texts(css(".score h2")) == ["Gold", "Violet"]
 }
 
+test "a double click on Play again throws no stone in the new game" {
+  tab = open_game(one_stone_left())
+  play(tab, 9, 3)
+  tab.double_click("Play again")
+  test_tabs.wait(5s)
+  expect tab.is_visible("Turn 1") and tab.count(css(".gold .stone")) == 10
+}
+
 // The first sixteen throws of that game, which leave Gold 3 points ahead.
 fn quiet_start() -> List<(Int, Int)> { [(6, 3), (8, 3)] + [(0, 3), (8, 3)].repeat(7) }
 
