@@ -172,3 +172,32 @@ test "random clicks and keys break nothing" {
   set_time_limit(120s)
   open_game(friends).run_random_steps(60)
 }
+
+test "a double click on a button that uncovers the pond does just what a click does" {
+  set_time_limit(120s)
+  under_way = helpers.gold_about_to_win_b
+  (saved, opener, button): (Str, Str?, Str) = each(
+    (helpers.saved_game(:puzzle(:pair), [(0, 3), (0, 3)]), none, "Try again"),
+    (under_way, "New game", css(".choice", showing: "Two and two")),
+    (under_way, "New game", "Cancel"),
+    (under_way, "How to play", "Back to the pond"),
+  )
+
+  // In a window of this shape, each of those buttons is over the pond.
+  tab = open_game(saved)
+  tab.resize(1000, 720)
+  pond = tab.bounding_box(css("canvas"))
+
+  var outcomes = List<(List<Text>, Int)>()
+  for is_double in [false, true] {
+    tab.store(:local, "game", saved)
+    tab.reload()
+    tab.press("down")
+    if opener is some(label) { tab.click(label) }
+    expect tab.bounding_box(button).overlaps(pond)
+    if is_double { tab.double_click(button) } else { tab.click(button) }
+    outcomes.push((pressed(tab), tab.count(css(".stone"))))
+  }
+
+  expect outcomes[1] == outcomes[0]
+}
