@@ -12,6 +12,10 @@ import ../state/session
 
 var is_dragging = false
 
+// Whether this run of clicks began on the pond. A double click on a card or a dialog takes it away
+// with its first click, and the second then lands here.
+var owns_clicks = false
+
 fn animate(canvas: HTMLCanvasElement) {
   var last_frame = 0.0
   loop {
@@ -39,9 +43,10 @@ fn aim_at(event: PointerEvent) {
   if throw_at(event) is some(throw) { aim.choose(throw) }
 }
 
-// A finger may only be scrolling the page, so it aims by a tap alone.
+// A finger may only be scrolling the page, so it aims by a tap alone, which arrives as a click.
 fn press(event: PointerEvent) {
-  if event.touch or event.button != 0 { return }
+  if event.click_count <= 1 { @owns_clicks = true }
+  if event.button != 0 or not @owns_clicks { return }
   @is_dragging = true
   aim_at(event)
 }
@@ -51,22 +56,20 @@ fn follow(event: PointerEvent) {
   if @is_dragging { aim_at(event) } else { aim.hover(throw_at(event)) }
 }
 
-fn release(event: PointerEvent) {
-  @is_dragging = false
-  if event.touch { aim_at(event) }
-}
-
+// The empty on.pointerdown lets a drag go on past the pond's edge.
 pub view Board() {
   <canvas
     role="img"
     aria-label="The pond"
     class.aiming={session.player is not none}
     on.mount={await animate(element)}
-    on.pointerdown={press(event)}
+    on.pointerdown={}
+    on.mousedown={press(event)}
     on.pointermove={follow(event)}
-    on.pointerup={release(event)}
+    on.mouseup={@is_dragging = false}
     on.pointercancel={@is_dragging = false}
     on.pointerleave={aim.hover(none)}
-    on.dblclick={session.throw_stone()}
+    on.mouseleave={@owns_clicks = false}
+    on.dblclick={if @owns_clicks { session.throw_stone() }}
   ></canvas>
 }

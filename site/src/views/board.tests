@@ -34,3 +34,21 @@ test "a touch that's interrupted chooses nothing" {
   tab.cancel_touch()
   expect tab.is_disabled("Throw") and tab.is_visible("if nobody throws again")
 }
+
+test "a tap chooses a line, and the mouse can then pass over the pond without moving it" {
+  tab = open_game(`{"mode": "friends", "seed": 1}`)
+  tab.tap(css("canvas"))
+  chosen = pressed(tab)
+  helpers.point_at_cell(tab, 13, 0)
+  expect tab.is_enabled("Throw") and pressed(tab) == chosen
+}
+
+test "a drag ends even if it's let go off the pond" {
+  tab = open_game(`{"mode": "friends", "seed": 1}`)
+  helpers.point_at_cell(tab, 4, 4)
+  tab.pointer_down()
+  helpers.point_at_cell(tab, 4, -2)
+  tab.pointer_up()
+  helpers.point_at_cell(tab, 13, 8)
+  expect pressed(tab) == ["1", "3"]
+}
