@@ -175,3 +175,17 @@ test "a stone is in the forecast from the moment that it's thrown" {
   helpers.start_throw(tab, 3, 4)
   expect tab.is_visible("Turn 4") and not tab.texts(css(".meetings li")).has("Turn 4 Gold takes B3")
 }
+
+test "the pond comes back to the present when the figure under the mouse loses its row" {
+  // Gold takes K, whose row is the last, on this turn.
+  lines = [(6, 3), (8, 3), (0, 3), (8, 3), (8, 5), (6, 5), (4, 5), (5, 5), (0, 3)]
+  tab = open_game(helpers.saved_game(:friends, lines))
+  helpers.start_throw(tab, 9, 3)
+  tab.hover(css("tbody tr:last-child > :last-child .wave"))
+  wait(5s)
+  tab.hover(css("h1"))
+  wait(1s)
+
+  // E is afloat, though it's due to be taken.
+  expect painted_row(tab, 7)[6] == 'L'
+}
