@@ -189,3 +189,31 @@ test "the pond comes back to the present when the figure under the mouse loses i
   // E is afloat, though it's due to be taken.
   expect painted_row(tab, 7)[6] == 'L'
 }
+
+// The pond has a pale frame while it shows a turn that hasn't happened.
+fn shows_future(tab: BrowserTab) -> Bool {
+  wait(1500ms)
+  tab.color_at(css("canvas"), 300.0, 1.0).r > 150
+}
+
+test "however the game moves on under a figure, the slider has the pond once the mouse has gone" {
+  set_time_limit(120s)
+
+  // The hint's line takes the puzzle's only leaf, which empties the table.
+  tab = open_game(helpers.saved_game(:puzzle(:meet), []))
+  tab.click("Hint")
+  tab.click("Throw")
+  tab.hover(css("tbody tr > :last-child .wave"))
+  match each("leaf taken", "undone", "another tab") {
+    "leaf taken" => wait(8s)
+    "undone" => tab.press("u")
+    else => tab.store(:local, "game", helpers.gold_about_to_win_b)
+  }
+
+  tab.hover(css("h1"))
+  expect not shows_future(tab)
+  if tab.is_enabled("Look ahead") {
+    tab.type("Look ahead", "1")
+    expect shows_future(tab)
+  }
+}
