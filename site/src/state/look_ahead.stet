@@ -10,17 +10,24 @@ pub data Peek { cell: Cell, ahead: Int }
 
 pub var slider = 0
 
-var peek: Peek? = none
-
 // How many turns ahead the picture has got. It glides toward the one that's asked for.
 var position = 0.0
 
+var last_entered: Peek? = none
+
+// A leaf's figures go when it's taken, and never hear that they've been left.
+live peek: Peek? = if @last_entered is some(figure) and has_row(figure) { figure } else { none }
+
+fn has_row(figure: Peek) -> Bool {
+  future.pond.leaves.any(leaf => leaf.cell == figure.cell and leaf.is_afloat())
+}
+
 pub fn slide_to(ahead: Int) { @slider = ahead }
-pub fn peek_at(figure: Peek?) { @peek = figure }
+pub fn peek_at(figure: Peek?) { @last_entered = figure }
 
 pub fn clear() {
   @slider = 0
-  @peek = none
+  @last_entered = none
   @position = 0.0
 }
 
