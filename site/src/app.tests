@@ -201,3 +201,11 @@ test "a double click on a button that uncovers the pond does just what a click d
 
   expect outcomes[1] == outcomes[0]
 }
+
+test "holding U down takes back just one throw" {
+  tab = open_game(helpers.gold_about_to_win_b)
+  tab.key_down("u")
+  for _ in 0..3 { tab.key_repeat("u") }
+  tab.key_up("u")
+  expect tab.is_visible("Turn 3")
+}
