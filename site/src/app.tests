@@ -209,3 +209,14 @@ test "holding U down takes back just one throw" {
   tab.key_up("u")
   expect tab.is_visible("Turn 3")
 }
+
+test "only the arrows repeat while they're held" {
+  set_time_limit(120s)
+  key = each("t", "u", "h", "escape", "up", "right")
+  tab = open_game(helpers.gold_about_to_win_b)
+  tab.key_down(key)
+  for label in ["Stride 5", "Square 9"] { tab.click(label) }
+  before = tab.screen()
+  tab.key_repeat(key)
+  expect (tab.screen() != before) == (key is "up" | "right")
+}
