@@ -22,7 +22,11 @@ pub live commands: List<Command<Action>> = [
 var listener = shortcuts.Listener()
 
 pub fn press(event: KeyEvent) {
-  match @listener.press(event, @commands) else return {
+  chosen = @listener.press(event, @commands) else return
+
+  // Only the arrows repeat. A held U would otherwise take back the whole game.
+  if event.repeat and chosen is not :move_row(_) | :move_stride(_) { return }
+  match chosen {
     :undo => session.undo()
     _ if session.player is none => {}
     :move_row(step) => aim.move_row(step)
