@@ -220,3 +220,11 @@ test "only the arrows repeat while they're held" {
   tab.key_repeat(key)
   expect (tab.screen() != before) == (key is "up" | "right")
 }
+
+test "a tab that has missed another's throws doesn't save over them" {
+  tab = open_game(friends)
+  tab.store(:local, "game", helpers.gold_about_to_win_b, is_heard: false)
+  start_throw(tab, 5, 5)
+  tab.reload()
+  expect tab.is_visible("Turn 4")
+}
