@@ -228,3 +228,17 @@ test "a tab that has missed another's throws doesn't save over them" {
   tab.reload()
   expect tab.is_visible("Turn 4")
 }
+
+test "a tab that's behind catches up, in place of changing a game that nobody has seen in it" {
+  set_time_limit(120s)
+  newer = each(
+    helpers.saved_game(:friends, [(6, 3), (8, 3), (0, 3), (1, 4)]),
+    helpers.saved_game(:duel(:frog), [(1, 5), (2, 5), (3, 5), (4, 5)]),
+  )
+  tab = open_game(helpers.gold_about_to_win_b)
+  tab.click("Square 1")
+  tab.store(:local, "game", newer, is_heard: false)
+  tab.click(each("Undo", "Throw"))
+  expect tab.stored(:local, "game") == newer
+  expect tab.is_visible("Turn 5") and tab.is_disabled("Throw")
+}
