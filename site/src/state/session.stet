@@ -52,7 +52,7 @@ pub fn start(mode: Mode) {
 
 pub fn throw_stone() {
   throw = aim.chosen else return
-  if not @can_throw { return }
+  if not @can_throw or catch_up() { return }
   played = @turns.size
   replace_record(@record.with_throw(throw))
   playback.show(@turns[played..])
@@ -60,6 +60,7 @@ pub fn throw_stone() {
 }
 
 pub fn undo() {
+  if catch_up() { return }
   if @record.undone() is some(earlier) { replace_record(earlier) }
 }
 
@@ -69,6 +70,13 @@ pub fn hint() {
   } else {
     toasts.show("No line can solve it from here. Undo your last throw.")
   }
+}
+
+// Takes up any save of another tab's that this one has missed, and says whether there was one.
+fn catch_up() -> Bool {
+  shown = copy @saved.value
+  @saved.read_again()
+  @saved.value != shown
 }
 
 fn note_win(mode: Mode) {
