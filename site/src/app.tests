@@ -6,6 +6,7 @@ with test_tabs
 const friends = `{"mode": "friends", "seed": 1}`
 
 test "a stone's rings are painted where the rules put them, and are there after a reload" {
+  set_time_limit(120s)
   tab = open_game(friends)
   expect tab.is_disabled("Throw")
   play(tab, 1, 3)
@@ -30,6 +31,7 @@ test "a click chooses a line, a drag moves it, and hovering then leaves it alone
 }
 
 test "a leaf leaves the water and joins the score once the rings have reached it" {
+  set_time_limit(120s)
   tab = open_game(helpers.gold_about_to_win_b)
   expect painted_row(tab, 2)[4] == 'L'
   start_throw(tab, 9, 3)

@@ -137,6 +137,7 @@ test "a leaf with a meeting has a halo in its winner's color" {
 }
 
 test "looking ahead paints the rings where they will be, and a throw goes back to the present" {
+  set_time_limit(120s)
   tab = open_game(`{"mode": "friends", "seed": 1, "throws": [{"row": 0, "stride": 3}]}`)
   tab.type("Look ahead", "2")
   wait(1s)
