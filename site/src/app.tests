@@ -244,3 +244,17 @@ test "a tab that's behind catches up, in place of changing a game that nobody ha
   expect tab.stored(:local, "game") == newer
   expect tab.is_visible("Turn 5") and tab.is_disabled("Throw")
 }
+
+// The forecast for one line, which differs from deal to deal.
+fn sounding(tab: test_tabs.BrowserTab) -> List<Text> {
+  tab.set_frame_rate(2)
+  tab.click("Stride 5")
+  tab.texts(css("tbody tr"))
+}
+
+test "a first visit's deal is still there after a reload" {
+  tab = open_tab("/")
+  dealt = sounding(tab)
+  tab.reload()
+  expect sounding(tab) == dealt
+}
