@@ -258,3 +258,17 @@ test "a first visit's deal is still there after a reload" {
   tab.reload()
   expect sounding(tab) == dealt
 }
+
+test "however a duel was dealt, another tab opens on the same one" {
+  set_time_limit(120s)
+  first = open_tab("/")
+  first.set_frame_rate(2)
+  match each("first visit", "storage cleared", "menu") {
+    "storage cleared" => first.store(:local, "game", none)
+    "menu" => helpers.start_game(first, "Frog")
+    else => {}
+  }
+
+  dealt = sounding(first)
+  expect sounding(open_tab("/")) == dealt and sounding(first) == dealt
+}
