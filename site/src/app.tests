@@ -272,3 +272,12 @@ test "however a duel was dealt, another tab opens on the same one" {
   dealt = sounding(first)
   expect sounding(open_tab("/")) == dealt and sounding(first) == dealt
 }
+
+test "a first visit can be played even if its deal can't be saved" {
+  tab = test_tabs.open_blank_tab()
+  tab.set_storage_full(true)
+  tab.visit("/")
+  tab.set_frame_rate(2)
+  play(tab, 1, 3)
+  expect tab.is_visible("Turn 3")
+}

@@ -15,6 +15,13 @@ live saved = storage.slot(
   on.outside_change: settle(),
 )
 
+// The first deal is saved at once. A save that can't be read is left alone until someone plays.
+task keep_first_deal {
+  run while @saved.found is none and not @saved.is_unreadable
+
+  @saved.set(@saved.value)
+}
+
 live saved_wins = storage.slot("wins", List<Mode>())
 
 pub live wins = @saved_wins.value
