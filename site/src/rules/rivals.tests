@@ -120,3 +120,27 @@ test "in a duel, a rival answers a meeting with the line that the water shows to
 
   expect cancelled >= 3
 }
+
+// A duel in which these throws have been made. Each is written as its square and then its stride.
+fn duel_after(rival: Rival, seed: Int, lines: [Int]) -> Record {
+  throws = lines.map(line => Throw { row: line / 10 - 1, stride: line % 10 })
+  Record { mode: :duel(rival), seed, throws }
+}
+
+test "a rival whose last stone can win the duel doesn't settle for a draw" {
+  duel = each(
+    duel_after(:otter, 312, [
+      65, 45, 65, 74, 75, 25, 65, 45, 35, 34, 34, 43, 75, 54, 14, 25, 35, 45, 54,
+    ]),
+    duel_after(:heron, 217, [
+      65, 65, 65, 25, 35, 35, 65, 64, 35, 25, 33, 25, 95, 84, 55, 65, 45, 25, 75,
+    ]),
+  )
+  expect duel.answered().game().leader() == :violet
+}
+
+test "the hint for your last stone wins the duel, if a line is sure to" {
+  duel =
+    duel_after(:heron, 78, [55, 65, 75, 64, 54, 45, 55, 55, 85, 34, 45, 64, 55, 55, 33, 35, 23, 55])
+  expect duel.hint() is some(line) and duel.with_throw(line).is_won()
+}
