@@ -104,6 +104,25 @@ pub fn Rival.choose(self, game: Game, side: Side, seed: Int) -> Throw {
     }
   }
 
+  // With the game's last stone, no line of its own would end in a better score.
+  claim if game.pond.turn + 1 == game.order.size {
+    every line in lines {
+      final_lead(game.splashed(line), side) <= final_lead(game.splashed(result), side)
+    }
+  }
+
+  // With the stone before that, the Heron makes as sure of a good score as any line could.
+  claim if self == :heron and game.pond.turn + 2 == game.order.size {
+    every line: Throw {
+      any reply: Throw {
+        every other: Throw {
+          final_lead(game.played(line).splashed(reply), side)
+            <= final_lead(game.played(result).splashed(other), side)
+        }
+      }
+    }
+  }
+
   throws = @considered(game.pond.turn, seed)
   best = @best_of(game, side, throws)
   prove every line in throws {
@@ -117,6 +136,11 @@ pub fn Rival.choose(self, game: Game, side: Side, seed: Int) -> Throw {
   }
 
   best
+}
+
+// How many points a side ends up ahead by, if nobody throws again.
+spec fn final_lead(pond: Pond, side: Side) -> Int {
+  pond.after(6).score(side) - pond.after(6).score(side.other())
 }
 
 // How a leaf fares for a side, from worst to best: lost by the end of this turn, due to be lost,
