@@ -55,7 +55,7 @@ proof fn empty_schedule(outlooks: [Outlook]) {
   claim schedule(outlooks).is_empty() == is_settled
 }
 
-proof fn turns_pass(pond: Pond, turns: Int) {
+pub proof fn turns_pass(pond: Pond, turns: Int) {
   spec later = pond.after(turns)
   claim every ring in later.rings { ring.radius >= turns }
   claim later.leaves.size == pond.leaves.size

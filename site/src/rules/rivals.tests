@@ -90,9 +90,9 @@ test "in a duel, a rival with no leaf to win cancels all that's due, if one of i
   expect cancelled >= 10
 }
 
-// Violet's lead, in which a point counts 5 if it's won by the end of this turn, and 3 if later.
+// Violet's lead, in which a point counts 3 if another stone comes before it's won, and otherwise 5.
 fn plain_lead(pond: Pond) -> Int {
-  (soon, late) = (pond.after(1), pond.after(6))
+  (soon, late) = (pond.after(if pond.turn >= 19 { 6 } else { 1 }), pond.after(6))
   sure = soon.score(:violet) - soon.score(:gold)
   5 * sure + 3 * (late.score(:violet) - late.score(:gold) - sure)
 }
