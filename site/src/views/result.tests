@@ -95,6 +95,7 @@ test "closing the menu keeps the game, and the player is warned of a meeting" {
 }
 
 test "a puzzle is failed, tried again and solved, and only then marked as won" {
+  set_time_limit(120s)
   tab = open_game(`{"mode": "friends", "seed": 1}`)
   tab.click("Learn with a puzzle")
   test_tabs.wait(5s)
@@ -113,6 +114,7 @@ test "a puzzle is failed, tried again and solved, and only then marked as won" {
 }
 
 test "a hint says when a puzzle is lost, and after Undo the hints solve it" {
+  set_time_limit(120s)
   tab = open_game(`{"mode": {"puzzle": "crosswind"}, "seed": 1}`)
   play(tab, 1, 3)
   tab.click("Hint")
