@@ -218,3 +218,11 @@ test "however the game moves on under a figure, the slider has the pond once the
     expect shows_future(tab)
   }
 }
+
+test "the keyboard can find out which rings make a figure" {
+  tab = open_on_turn_8()
+  tab.focus("Look ahead")
+  tab.press("shift+tab")
+  wait(1s)
+  expect tab.texts(test_tabs.role(:tooltip)) == ["1 gold ring and 0 violet"] and shows_future(tab)
+}
