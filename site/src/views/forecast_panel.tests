@@ -226,3 +226,25 @@ test "the keyboard can find out which rings make a figure" {
   wait(1s)
   expect tab.texts(test_tabs.role(:tooltip)) == ["1 gold ring and 0 violet"] and shows_future(tab)
 }
+
+test "the arrows reach every figure, and leave the line alone" {
+  set_time_limit(120s)
+  tab = open_on_turn_8()
+  tab.click("Square 6")
+  tab.focus("Look ahead")
+  tab.press("shift+tab")
+  for row in 1..=9 {
+    for step in 0..6 {
+      (column, onward) = if row % 2 == 1 { (2 + step, "right") } else { (7 - step, "left") }
+      expect tab.is_focused(css("tbody tr:nth-child({row}) > :nth-child({column}) .wave"))
+      tab.press(onward)
+    }
+
+    tab.press("down")
+  }
+
+  // The whole table is one stop for Tab.
+  tab.press("tab")
+  expect tab.is_focused("Look ahead") and not shows_future(tab)
+  expect helpers.pressed(tab) == ["6", "4"]
+}
