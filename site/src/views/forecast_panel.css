@@ -31,6 +31,7 @@
 .wave.close { background: color-mix(in srgb, var(--side) 20%, transparent) }
 .wave.lifts { background: var(--side); color: var(--ink) }
 .too-late { opacity: 0.3 }
+.wave:focus-visible { outline: 2px solid var(--foreground); outline-offset: -2px; opacity: 1 }
 
 .meetings { display: grid; gap: 0.3rem; margin: 0; padding: 0; list-style: none }
 .meetings li { display: flex; align-items: center; gap: 0.5rem; margin: 0; font-size: 0.9rem }

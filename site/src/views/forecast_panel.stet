@@ -1,6 +1,7 @@
 // The net wave under each leaf on each coming turn, and the meetings that this makes.
 import fields
 import extra/data_table
+import widgets/list_keys
 import ../rules/forecast { Meeting }
 import ../rules/rings { favored_by, ring_life }
 import ../state/future
@@ -23,6 +24,24 @@ live columns = [data_table.column("leaf", "Turn", has_data: false)]
   + List.filled_by(ring_life, i => {
     data_table.column("{i + 1}", "{future.pond.turn + i + 1}", has_data: false)
   })
+
+// Tab stops at one figure, which is where the focus last was. These are its row and its column.
+var last_focused = (0, 0)
+live tab_stop = (min(@last_focused.0, @rows.size - 1), @last_focused.1)
+
+fn move_focus(event: KeyEvent, row: Size, column: Size) {
+  next_row = place_after(event.key, :column, row, @rows.size)
+  next_column = place_after(event.key, :row, column, ring_life)
+  if next_row is none and next_column is none { return }
+  event.prevent_default()
+  event.stop_propagation()
+  Window.focus_match(".wave", (next_row else row) * ring_life + (next_column else column))
+}
+
+// It's none for a key that doesn't move along this axis.
+fn place_after(key: Str, axis: list_keys.Axis, place: Size, count: Size) -> Size? {
+  list_keys.item_after(try list_keys.move_for(key, axis), place, count, :stop, _ => true)
+}
 
 pub view ForecastPanel() {
   live table = data_table.table(@rows, row => "{row.index}", @columns)
@@ -54,8 +73,11 @@ pub view ForecastPanel() {
   </section>
 }
 
+// A click doesn't focus a figure, since the pond would then stay ahead after the mouse had left.
 view Wave(index: Int, ahead: Int) {
   outlook = future.outlooks.get(index) else return
+  row = @rows.find(LeafRow { index }) else return
+  peek = Peek { cell: outlook.leaf.cell, ahead }
   swell = outlook.swells[ahead - 1]
   turn = future.pond.turn + ahead
 
@@ -68,8 +90,16 @@ view Wave(index: Int, ahead: Int) {
     class.too-late={outlook.capture is some(capture) and capture.turn < turn}
     class.changed={swell != future.standing_outlooks[index].swells[ahead - 1]}
     data-tip={words.swell(swell)}
-    on.pointerenter={look_ahead.peek_at(Peek { cell: outlook.leaf.cell, ahead })}
+    tabindex={if @tab_stop == (row, ahead - 1) { 0 } else { -1 }}
+    on.pointerenter={look_ahead.peek_at(peek)}
     on.pointerleave={look_ahead.peek_at(none)}
+    on.focus={
+      @last_focused = (row, ahead - 1)
+      look_ahead.peek_at(peek)
+    }
+    on.blur={look_ahead.peek_at(none)}
+    on.keydown={move_focus(event, row, ahead - 1)}
+    on.mousedown.prevent={}
   >
     if swell.is_calm() { "·" } else { {words.signed(swell.net())} }
   </span>

@@ -224,7 +224,9 @@ test "the keyboard can find out which rings make a figure" {
   tab.focus("Look ahead")
   tab.press("shift+tab")
   wait(1s)
-  expect tab.texts(test_tabs.role(:tooltip)) == ["1 gold ring and 0 violet"] and shows_future(tab)
+
+  // On turn 8, A has Gold's rings round (2, 0) and (4, 0), and Violet's round (5, 6).
+  expect tab.texts(test_tabs.role(:tooltip)) == ["2 gold rings and 1 violet"] and shows_future(tab)
 }
 
 test "the arrows reach every figure, and leave the line alone" {
@@ -247,4 +249,12 @@ test "the arrows reach every figure, and leave the line alone" {
   tab.press("tab")
   expect tab.is_focused("Look ahead") and not shows_future(tab)
   expect helpers.pressed(tab) == ["6", "4"]
+}
+
+test "a click on a figure leaves the arrows to aim, and the pond in the present" {
+  tab = open_game(helpers.gold_about_to_win_b)
+  tab.click(css(".lifts"))
+  tab.hover(css("h1"))
+  tab.press("down")
+  expect helpers.pressed(tab) == ["5", "4"] and not shows_future(tab)
 }
