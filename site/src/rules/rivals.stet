@@ -247,16 +247,10 @@ proof fn last_stone_settles_it(pond: Pond, side: Side, last: Int) {
   }
 
   prove worth(pond, side, last) == leaves.sum(leaf => sure_value * points(leaf, side))
-  lead_is_points(pond.after(6), side)
 }
 
 // What a leaf adds to a side's lead.
 spec fn points(leaf: Leaf, side: Side) -> Int {
   capture = leaf.capture else return 0
   if capture.side == side { leaf.weight } else { -leaf.weight }
-}
-
-proof fn lead_is_points(pond: Pond, side: Side) {
-  claim pond.leaves.sum(leaf => sure_value * points(leaf, side))
-    == sure_value * (pond.score(side) - pond.score(side.other()))
 }
