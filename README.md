@@ -11,15 +11,27 @@ It's a web page written in Stet, whose pages are experimental. It has been tried
     stet test           # runs the tests, and the page's tests need Chromium
     stet release        # writes the site to site/dist
 
+## Questions for the owner
+
+- Should a game that's been replaced be recoverable? Undo has no Redo, and a new game replaces the
+  old one for good. The menu warns of that, but "Learn with a puzzle" doesn't, and it's offered until
+  the first turn has played out.
+- Should the Heron always cancel when it can? It sometimes lets you take a leaf, if cancelling would
+  do no better against your best reply.
+- Should a tap on a figure show its rings, as the mouse and the keyboard do?
+- Should a draw have a color of its own? Its card is in Gold's.
+
 ## Playing
 
 Click or drag on the pond to choose a line, or use the buttons under it, and then press **Throw**.
-The arrow keys and T do the same.
+The arrow keys and T do the same. Only the arrows repeat when they're held.
 
 The **forecast** gives the net wave under each leaf on each of the next six turns, and outlines what
-your line would change. Point at a figure to see the rings that make it, or use the slider to run the
-pond forward. **Hint** suggests a line, and **Undo** takes back a throw. The game is saved in the
-browser as you play.
+your line would change. Point at a figure, or reach it with Tab and the arrows, to see the rings that
+make it. The slider runs the pond forward. **Hint** suggests a line, and **Undo** takes back a throw.
+
+The game is saved in the browser as you play, and is the same in every tab. If two tabs throw for
+the same turn at the same moment, only one of the throws is kept.
 
 ## The rules
 
@@ -70,11 +82,12 @@ always does.
 - A rival makes the throw that it rates highest, of the lines that it considers. The Otter and the
   Heron consider all 27.
 - It rates a line first by the leaves that the page's own `forecast` gives to each side, so cancelling
-  a meeting gains as much as making one.
+  a meeting gains as much as making one. A leaf counts for less if another stone comes before it's won.
 - The Duckling, the Frog and the Otter never pass over one of their lines that would cancel one more
   meeting, or win one more leaf, and leave them no worse off at any other leaf.
-- The Heron picks a line whose worst reply leaves it best off. So it may leave a meeting alone, if
-  cancelling would do no better against your best reply.
+- The Heron picks the line that it rates highest after your best reply. So it may leave a meeting alone.
+- With the game's last stone, a rival gets the best final margin that any of its lines could. With
+  the stone before that, the Heron makes sure of as good a margin as any line could.
 
 ## What's only tested
 
@@ -85,7 +98,8 @@ browser's storage, or what's drawn.
   over ten deals, each rival outscores the one before it.
 - That a rival answers each throw just once, and that Undo then gives back the same game as before.
 - That a deal's leaves don't touch, and what they're worth in all.
-- That each puzzle's goal is the one in its brief, that it can be solved, and that hints help.
+- Which throws a puzzle makes itself, that its goal is the one in its brief, and that it can be solved.
+- That hints help. Outside a puzzle, a hint is the line that the Heron would choose.
 - Everything on the screen: the painted waves and leaves, the commentary, the mouse, touch and keys,
   saving, and two tabs on one game. The forecast's table is read back whole with a leaf won, with a
   line chosen, and after that line is thrown. Games are played to a win for each side, and to a draw.
@@ -104,3 +118,5 @@ to load it. A turn is saved before it's animated, so interrupting the animation 
 
 The page uses Stet's look, data table, dialogs, shortcuts, tooltips, toasts and icons. It leaves out
 extra/undo, because the saved list of throws is already a history, and one that outlasts a reload.
+The forecast moves its focus with widgets/list_keys, and not with the data table's grid, which is a
+spreadsheet's cursor, for selecting, editing and pasting in one long scrolling list.
