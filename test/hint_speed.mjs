@@ -18,10 +18,33 @@ async function timeHint(page) {
   return Math.round((await busyMs(page)) - before);
 }
 
+// Each throw of yours that's still to come makes the search 27 times as long, so the slowest hints
+// are a puzzle's first, and those after a first throw that leaves nothing to find.
+async function* positions(page) {
+  const puzzles = ["meet", "cancel", "pair", "tables", "crosswind", "harvest"];
+  await page.open("friends", []);
+  await page.run(() => document.querySelector(".tools button:last-child").click());
+  await page.until(() => document.querySelector(".puzzles .choice") !== null);
+  const offered = await page.run(() => document.querySelectorAll(".puzzles .choice").length);
+  assert.equal(offered, puzzles.length, "the menu has a puzzle that isn't timed");
+
+  for (const puzzle of puzzles) yield [puzzle, []];
+  for (const puzzle of ["pair", "crosswind", "harvest"]) {
+    for (const stride of [3, 4, 5]) {
+      for (const square of [1, 2, 5, 9]) yield [puzzle, [[square, stride]]];
+    }
+  }
+}
+
 await withPage(async (page) => {
   await page.send("Performance.enable", { timeDomain: "threadTicks" });
-  await page.open({ puzzle: "harvest" }, []);
-  const ms = await timeHint(page);
-  assert.ok(ms <= limitMs, `Harvest's first hint took ${ms} ms`);
-  console.log(`Harvest's first hint took ${ms} ms.`);
+  const times = [];
+  for await (const [puzzle, lines] of positions(page)) {
+    await page.open({ puzzle }, lines);
+    times.push({ puzzle, lines: lines.join(" "), ms: await timeHint(page) });
+  }
+
+  assert.deepEqual(times.filter(({ ms }) => ms > limitMs), []);
+  const slowest = Math.max(...times.map(({ ms }) => ms));
+  console.log(`The slowest of ${times.length} hints took ${slowest} ms.`);
 });

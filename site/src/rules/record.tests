@@ -1,5 +1,6 @@
 import ./forecast { forecast }
 import ./model
+import ./stones
 
 test "any throws make a game that ends" (seed: Int, throws: [Throw; 24]) {
   var record = Record { mode: :friends, seed }
@@ -81,4 +82,25 @@ test "so is every turn and forecast of a well-played duel" {
   }
 
   expect taken >= 40
+}
+
+// Plays out every way in which a puzzle can go on, a turn at a time, and says whether one solves
+// it. Wherever it's your throw, the hint has to be the first line that leads to a solution.
+fn expect_right_hints(puzzle: Puzzle, game: Game, throws: [Throw]) -> Bool {
+  if game.is_over() { return puzzle.is_solved(game) }
+  if game.thrower() is none { return expect_right_hints(puzzle, game.played(none), throws) }
+  if puzzle.given_throw(game) is some(given) {
+    return expect_right_hints(puzzle, game.played(given), throws + [given])
+  }
+
+  good = stones.all_throws()
+    .filter(line => expect_right_hints(puzzle, game.played(line), throws + [line]))
+  expect Record { mode: :puzzle(puzzle), seed: 1, throws }.hint() == good.first()
+  not good.is_empty()
+}
+
+test "wherever a puzzle has got to, the hint is the first line that can solve it, if any can" {
+  set_time_limit(120s)
+  puzzle = Puzzle.all[each(0..Puzzle.all.size)]
+  expect expect_right_hints(puzzle, puzzle.start(), [])
 }

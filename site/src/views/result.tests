@@ -129,6 +129,23 @@ test "a hint says when a puzzle is lost, and after Undo the hints solve it" {
   expect tab.texts(css(".prompt")) == ["Solved. You 9, Rival 0."]
 }
 
+test "the hints solve Harvest, and say when its first throw has lost it" {
+  set_time_limit(120s)
+  tab = open_game(saved_game(:puzzle(:harvest), []))
+  play(tab, 1, 3)
+  tab.click("Hint")
+  expect tab.has_text(css(".toast"), "No line can solve it") and tab.is_disabled("Throw")
+  tab.click("Undo")
+  for line in ["2/4", "6/3", "7/4"] {
+    tab.click("Hint")
+    expect helpers.pressed(tab).join("/") == line
+    tab.click("Throw")
+    test_tabs.wait(10s)
+  }
+
+  expect tab.texts(css(".prompt")) == ["Solved. You 19, Rival 0."]
+}
+
 test "being ahead doesn't win a puzzle, if a leaf is missing or the rival has one" {
   (square, score) = each((1, "You 3, Rival 0."), (2, "You 6, Rival 3."))
   tab = open_game(`{"mode": {"puzzle": "tables"}, "seed": 1}`)
