@@ -9,6 +9,7 @@ It's a web page written in Stet, whose pages are experimental. It has been tried
     stet run --watch    # serves it at http://127.0.0.1:8080, with Node 22.15 or later
     stet prove          # proves the claims
     stet test           # runs the tests, and the page's tests need Chromium
+    stet test --scripts # also runs those in test/, which try the built site in Chromium
     stet release        # writes the site to site/dist
 
 ## Questions for the owner
@@ -43,7 +44,9 @@ the same turn at the same moment, only one of the throws is kept.
   leaf, for 3 points, and one of 4 takes a red leaf, for 4.
 - In a duel, each side has ten stones, and Gold throws first. Meetings that are due after the last
   stone still happen. More points wins, and a tie is a draw.
-- A puzzle is solved by taking the leaves that it asks for, while the rival takes none.
+- A puzzle is solved by taking the leaves that it asks for, while the rival takes none. Its Hint gives
+  a line from which it can still be solved, and says that there's none only when that's so. It answers
+  within a quarter of a second.
 
 ## What's proved
 
@@ -99,7 +102,9 @@ browser's storage, or what's drawn.
 - That a rival answers each throw just once, and that Undo then gives back the same game as before.
 - That a deal's leaves don't touch, and what they're worth in all.
 - Which throws a puzzle makes itself, that its goal is the one in its brief, and that it can be solved.
-- That hints help. Outside a puzzle, a hint is the line that the Heron would choose.
+- A puzzle's hints. They're compared with a plain search in every position that a puzzle can reach,
+  and the longest searches are timed on the built site.
+- That other hints help. Outside a puzzle, a hint is the line that the Heron would choose.
 - Everything on the screen: the painted waves and leaves, the commentary, the mouse, touch and keys,
   saving, and two tabs on one game. The forecast's table is read back whole with a leaf won, with a
   line chosen, and after that line is thrown. Games are played to a win for each side, and to a draw.

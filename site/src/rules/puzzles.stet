@@ -3,7 +3,8 @@ import json { Json }
 import ./deal
 import ./game { Game }
 import ./grid { Cell, Column, Row }
-import ./pond { Weight }
+import ./pond { Pond, Weight }
+import ./rings { ring_life }
 import ./stones { Side, Stride, Throw, all_throws }
 
 // To solve one is to take at least `goal` leaves, and let the rival have none.
@@ -73,8 +74,11 @@ pub fn Puzzle.is_solved(self, game: Game) -> Bool {
   spec has_lost_one = any leaf in game.pond.leaves { leaf.belongs_to(:violet) }
   claim result == (game.is_over() and taken >= @goal and not has_lost_one)
 
-  pond = game.pond
-  game.is_over() and pond.leaves_of(:gold).size >= @goal and pond.leaves_of(:violet).is_empty()
+  game.is_over() and @is_met_by(game.pond)
+}
+
+fn Puzzle.is_met_by(self, pond: Pond) -> Bool {
+  pond.leaves_of(:gold).size >= @goal and pond.leaves_of(:violet).is_empty()
 }
 
 // A throw after which the puzzle can still be solved, if there is one.
@@ -83,6 +87,9 @@ pub fn Puzzle.way_on(self, game: Game) -> Throw? {
 }
 
 fn Puzzle.can_be_solved(self, game: Game) -> Bool {
+  // With no stone left, the water only has to move on. Playing those turns would make a forecast on
+  // each, to see if the game was over, and a hint tries thousands of endings.
+  if game.pond.turn >= game.order.size { return @is_met_by(game.pond.after(ring_life)) }
   if game.is_over() { return @is_solved(game) }
   if @steps().get(game.pond.turn) == :yours { return @way_on(game) is not none }
   @can_be_solved(game.played(@given_throw(game)))
