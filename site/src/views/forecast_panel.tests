@@ -258,3 +258,44 @@ test "a click on a figure leaves the arrows to aim, and the pond in the present"
   tab.press("down")
   expect helpers.pressed(tab) == ["5", "4"] and not shows_future(tab)
 }
+
+// The figure in a leaf's row, for a turn that's this far ahead.
+fn figure(row: Int, ahead: Int) -> Text {
+  css("tbody tr:nth-child({row}) > :nth-child({ahead + 1}) .wave")
+}
+
+fn open_on_touch_screen(saved: Str = helpers.gold_about_to_win_b) -> BrowserTab {
+  tab = test_tabs.open_blank_tab()
+  tab.add_touch_screen()
+  tab.store(:local, "game", saved)
+  tab.visit("/")
+  tab.set_frame_rate(2)
+  tab
+}
+
+// Every count of rings that the page shows.
+fn counts(tab: BrowserTab) -> List<Text> { tab.texts(test_tabs.role(:tooltip)) }
+
+test "a tap shows a figure's rings until another figure is tapped, or the same one again" {
+  set_time_limit(120s)
+  tab = open_on_touch_screen()
+  tab.tap(figure(2, 1))
+  wait(2s)
+  expect counts(tab) == ["3 gold rings and 0 violet"] and shows_future(tab)
+
+  // On turn 4, B's three rings pass through (6, 0), (6, 6) and (8, 6). The one at (11, 5) misses B.
+  for (column, row) in [(6, 0), (6, 6), (8, 6)] {
+    expect helpers.color_near(tab, column, row).r > 120
+  }
+
+  expect helpers.color_near(tab, 11, 5).r < 100
+
+  tab.tap(figure(5, 1))
+  wait(2s)
+  expect counts(tab) == ["1 gold ring and 1 violet"] and shows_future(tab)
+  expect helpers.color_near(tab, 6, 0).r < 100
+
+  tab.tap(figure(5, 1))
+  expect counts(tab).is_empty() and not shows_future(tab)
+  expect helpers.pressed(tab) == ["4"] and tab.is_disabled("Throw")
+}
