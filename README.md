@@ -19,7 +19,6 @@ It's a web page written in Stet, whose pages are experimental. It has been tried
   the first turn has played out.
 - Should the Heron always cancel when it can? It sometimes lets you take a leaf, if cancelling would
   do no better against your best reply.
-- Should a tap on a figure show its rings, as the mouse and the keyboard do?
 - Should a draw have a color of its own? Its card is in Gold's.
 
 ## Playing
@@ -28,8 +27,15 @@ Click or drag on the pond to choose a line, or use the buttons under it, and the
 The arrow keys and T do the same. Only the arrows repeat when they're held.
 
 The **forecast** gives the net wave under each leaf on each of the next six turns, and outlines what
-your line would change. Point at a figure, or reach it with Tab and the arrows, to see the rings that
-make it. The slider runs the pond forward. **Hint** suggests a line, and **Undo** takes back a throw.
+your line would change. Point at a figure, tap it, or reach it with Tab and the arrows, to see the
+rings that make it. The slider runs the pond forward. **Hint** suggests a line, and **Undo** takes back
+a throw.
+
+A tapped figure's rings stay while you scroll, and its count moves to the top of the pond once the
+figure is out of sight. They go at a second tap, at a tap or a click anywhere else, when the slider is
+moved, and whenever the game changes, which includes a turn playing out. They give way while the mouse
+or the keyboard is on a figure. Looking at a figure never chooses, changes or throws a line, and never
+leaves the pond stuck in the future.
 
 The game is saved in the browser as you play, and is the same in every tab. If two tabs throw for
 the same turn at the same moment, only one of the throws is kept.
@@ -124,4 +130,5 @@ to load it. A turn is saved before it's animated, so interrupting the animation 
 The page uses Stet's look, data table, dialogs, shortcuts, tooltips, toasts and icons. It leaves out
 extra/undo, because the saved list of throws is already a history, and one that outlasts a reload.
 The forecast moves its focus with widgets/list_keys, and not with the data table's grid, which is a
-spreadsheet's cursor, for selecting, editing and pasting in one long scrolling list.
+spreadsheet's cursor, for selecting, editing and pasting in one long scrolling list. A tapped figure's
+count is in widgets/floating, because a press or a scroll hides a tooltip.

@@ -41,7 +41,10 @@ h1 {
   /* The pond is as wide as it can be while its controls are still on the screen. */
   grid-template-columns: minmax(0, max(38rem, (100dvh - 17rem) * 1.73)) 22rem;
   justify-content: center;
+  align-content: start;
   align-items: start;
+  /* It fills the window, so that it hears a tap anywhere. */
+  min-height: 100dvh;
   gap: 0.75rem 1.25rem;
   padding: 0.75rem 1.25rem;
 }

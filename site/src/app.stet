@@ -1,6 +1,7 @@
 import icons { Icon }
 import widgets/toasts
 import widgets/tooltips
+import ./state/look_ahead
 import ./state/session
 import ./state/sound
 import ./views/board { Board }
@@ -17,7 +18,7 @@ var shows_menu = false
 var shows_help = false
 
 view Page() {
-  <main class="game dark" on.keydown={keys.press(event)}>
+  <main class="game dark" on.keydown={keys.press(event)} on.pointerup={look_ahead.end_tap()}>
     <Header/>
     <div class="column">
       <Scores/>

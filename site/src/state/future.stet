@@ -5,7 +5,7 @@ import ./playback
 import ./session
 
 // The pond with only the stones that have really been thrown, including one that's in the air.
-live standing_pond = match playback.beat {
+pub live standing_pond = match playback.beat {
   some(beat) if beat.stage != :gathering => beat.turn.before.splashed(beat.turn.throw)
   else => session.game.pond
 }

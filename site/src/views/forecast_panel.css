@@ -25,13 +25,22 @@
   font-weight: 600;
   line-height: 1.6rem;
   cursor: default;
+  touch-action: manipulation;
 }
 
 .wave:is(.gold, .violet) { color: var(--side) }
 .wave.close { background: color-mix(in srgb, var(--side) 20%, transparent) }
 .wave.lifts { background: var(--side); color: var(--ink) }
 .too-late { opacity: 0.3 }
-.wave:focus-visible { outline: 2px solid var(--foreground); outline-offset: -2px; opacity: 1 }
+
+.wave:is(:focus-visible, .tapped) {
+  outline: 2px solid var(--foreground);
+  outline-offset: -2px;
+  opacity: 1;
+}
+
+/* The figures that are behind the count can still be tapped. */
+.forecast :global(#count) { pointer-events: none }
 
 .meetings { display: grid; gap: 0.3rem; margin: 0; padding: 0; list-style: none }
 .meetings li { display: flex; align-items: center; gap: 0.5rem; margin: 0; font-size: 0.9rem }

@@ -1,8 +1,10 @@
 // The net wave under each leaf on each coming turn, and the meetings that this makes.
 import fields
+import page
 import extra/data_table
+import widgets/floating
 import widgets/list_keys
-import ../rules/forecast { Meeting }
+import ../rules/forecast { Meeting, swell_at }
 import ../rules/rings { favored_by, ring_life }
 import ../state/future
 import ../state/look_ahead { Peek }
@@ -68,12 +70,22 @@ pub view ForecastPanel() {
         }
       }
     </data_table.Table>
+    if look_ahead.tapped is some(figure) { <Count figure={figure}/> }
     <LookAhead/>
     <Meetings/>
   </section>
 }
 
+// A swipe ends in a pointercancel, so a finger that lifts has tapped. The page takes any pointerup
+// that reaches it for a tap somewhere else.
+fn lift_from(figure: Peek, event: PointerEvent) {
+  if not event.touch { return }
+  event.stop_propagation()
+  look_ahead.tap(figure)
+}
+
 // A click doesn't focus a figure, since the pond would then stay ahead after the mouse had left.
+// There's no tooltip while a tapped figure's count shows, or a resting mouse would add a second.
 view Wave(index: Int, ahead: Int) {
   outlook = future.outlooks.get(index) else return
   row = @rows.find(LeafRow { index }) else return
@@ -89,10 +101,12 @@ view Wave(index: Int, ahead: Int) {
     class.lifts={outlook.capture?.turn == turn}
     class.too-late={outlook.capture is some(capture) and capture.turn < turn}
     class.changed={swell != future.standing_outlooks[index].swells[ahead - 1]}
-    data-tip={words.swell(swell)}
+    class.tapped={look_ahead.tapped == peek}
+    data-tip={if look_ahead.tapped is none { words.swell(swell) } else { none }}
     tabindex={if @tab_stop == (row, ahead - 1) { 0 } else { -1 }}
-    on.pointerenter={look_ahead.peek_at(peek)}
-    on.pointerleave={look_ahead.peek_at(none)}
+    on.pointerenter={if not event.touch { look_ahead.peek_at(peek) }}
+    on.pointerleave={if not event.touch { look_ahead.peek_at(none) }}
+    on.pointerup={lift_from(peek, event)}
     on.focus={
       @last_focused = (row, ahead - 1)
       look_ahead.peek_at(peek)
@@ -103,6 +117,26 @@ view Wave(index: Int, ahead: Int) {
   >
     if swell.is_calm() { "·" } else { {words.signed(swell.net())} }
   </span>
+}
+
+// A tooltip is gone after a press or a scroll, so a tapped figure's count has a box of its own. It
+// moves over to the pond when the page is scrolled up past the figure.
+view Count(figure: Peek) {
+  var is_by_figure = true
+
+  task follow {
+    await page.watch_rect(".tapped", place => {
+      @is_by_figure = place is some(box) and box.y < F64(Window.size().1)
+    })
+  }
+
+  <floating.Panel
+    id="count"
+    anchor={:element(if @is_by_figure { ".tapped" } else { ".stage" })}
+    placement={floating.Placement { side: :top, align: :center }}
+  >
+    <span role="tooltip">{words.swell(swell_at(future.pond, figure.cell, figure.ahead))}</span>
+  </floating.Panel>
 }
 
 view LookAhead() {

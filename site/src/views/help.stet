@@ -24,7 +24,8 @@ pub view Help(on.close) {
       <li>
         <strong>"Read the forecast. "</strong>
         "One stone makes 2 at most, so look for a +2 that you can add to, or a −3 to cancel. "
-        "Point at a figure, or reach it with Tab and the arrows, to see the rings that make it."
+        "To see the rings that make a figure, point at it, tap it, or reach it with Tab and the "
+        "arrows. After a tap, they stay until you tap again."
       </li>
       <li>
         <strong>"Most points wins. "</strong>
