@@ -1,8 +1,9 @@
 import json
 import test_tabs { css, role }
 import ../helpers { open_game, play, saved_game, start_game, start_throw }
+import ../rules/puzzles { Puzzle }
 import ../rules/record { Record }
-import ../rules/stones { Throw }
+import ../rules/stones { Side, Throw }
 
 with test_tabs
 
@@ -152,4 +153,29 @@ test "being ahead doesn't win a puzzle, if a leaf is missing or the rival has on
   play(tab, square, 4)
   expect tab.texts(css(".prompt")) == ["Not quite. {score}"]
   expect tab.is_visible("Try again") and tab.stored(:local, "wins") is none
+}
+
+// The sides whose colors the card wears.
+fn colors(tab: test_tabs.BrowserTab) -> List<Text> {
+  Side.all.filter(side => tab.count(css(".result.{side.name}")) > 0).map(side => "{side.name}")
+}
+
+test "a draw's card is in neither side's color" {
+  tab = open_game(saved_game(:friends, quiet_start() + [(3, 3), (4, 5), (5, 4), (5, 4)]))
+  expect tab.texts(css(".result :is(h2, p)")) == ["A draw", "Gold 3, Violet 3."]
+  expect colors(tab).is_empty()
+}
+
+test "a puzzle's card is in Gold's color if it's solved, and otherwise in neither, whoever leads" {
+  set_time_limit(120s)
+  (puzzle, square, stride, verdict, score) = each(
+    (Puzzle.tables, 1, 4, "Not quite", "You 3, Rival 0."),
+    (Puzzle.meet, 1, 3, "Not quite", "You 0, Rival 0."),
+    (Puzzle.cancel, 1, 3, "Not quite", "You 0, Rival 6."),
+    (Puzzle.cancel, 5, 4, "Solved", "You 0, Rival 0."),
+  )
+  tab = open_game(saved_game(:puzzle(puzzle), []))
+  play(tab, square, stride)
+  expect tab.texts(css(".result :is(h2, p)")) == [verdict, score]
+  expect if verdict == "Solved" { colors(tab) == ["gold"] } else { colors(tab).is_empty() }
 }
