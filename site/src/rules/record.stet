@@ -119,6 +119,23 @@ pub fn Record.game(self) -> Game {
   @turns().last()?.after else @start()
 }
 
+// The side that has won. It's none until the end, for a draw, and for a puzzle that isn't solved.
+pub fn Record.winner(self) -> Side? {
+  spec pond = @game().pond
+  claim every side: Side {
+    (result == side)
+      == if @mode is :puzzle(puzzle) {
+        side == :gold and puzzle.is_solved(@game())
+      } else {
+        @game().is_over() and pond.score(side) > pond.score(side.other())
+      }
+  }
+
+  game = @game()
+  if not game.is_over() { return none }
+  game.leader() else :gold
+}
+
 // Whether the person at the screen has beaten the computer, or solved the puzzle.
 pub fn Record.is_won(self) -> Bool {
   spec is_ahead = @game().pond.score(:gold) > @game().pond.score(:violet)

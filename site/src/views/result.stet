@@ -14,7 +14,7 @@ live sequel: (Text, Mode) = match session.record.mode {
 }
 
 pub view Result(on.choose_game) {
-  <div class="result {(session.game.leader() else :gold).name}">
+  <div class="result {session.record.winner()?.name else "neutral"}">
     <h2>{words.verdict(session.record, session.game)}</h2>
     <p>{words.final_score(session.record, session.game)}</p>
     <div class="row">
