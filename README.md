@@ -19,7 +19,6 @@ It's a web page written in Stet, whose pages are experimental. It has been tried
   the first turn has played out.
 - Should the Heron always cancel when it can? It sometimes lets you take a leaf, if cancelling would
   do no better against your best reply.
-- Should a draw have a color of its own? Its card is in Gold's.
 
 ## Playing
 
@@ -36,6 +35,9 @@ figure is out of sight. They go at a second tap, at a tap or a click anywhere el
 moved, and whenever the game changes, which includes a turn playing out. They give way while the mouse
 or the keyboard is on a figure. Looking at a figure never chooses, changes or throws a line, and never
 leaves the pond stuck in the future.
+
+The card at the end has a side's color for its heading, border and glow only when that side has won,
+and a solved puzzle is Gold's win. Every draw and every unsolved puzzle has the same gray.
 
 The game is saved in the browser as you play, and is the same in every tab. If two tabs throw for
 the same turn at the same moment, only one of the throws is kept.
@@ -83,6 +85,8 @@ always does.
   it. The leader is the side with the higher score, and you've beaten a rival only if you lead at the
   end.
 - A puzzle is solved exactly when it's over, you have at least its goal, and the rival has no leaf.
+- A game has a winner only once it's over. That's the side with the higher score, or in a puzzle, Gold
+  if it's solved and otherwise nobody.
 - Your throw is added as this turn's, changes no earlier one, and never leaves it the computer's turn.
   Undo cuts the throws back to just before a person's last one.
 
@@ -113,7 +117,8 @@ browser's storage, or what's drawn.
 - That other hints help. Outside a puzzle, a hint is the line that the Heron would choose.
 - Everything on the screen: the painted waves and leaves, the commentary, the mouse, touch and keys,
   saving, and two tabs on one game. The forecast's table is read back whole with a leaf won, with a
-  line chosen, and after that line is thrown. Games are played to a win for each side, and to a draw.
+  line chosen, and after that line is thrown. Games are played to a win for each side, and to a draw,
+  and each kind of card has its colors read back.
 
 Tests also back up the proofs. They compare each turn and forecast of whole duels with a plain model
 of the rules, and each rival's answers to meetings with what comes of moving the water.

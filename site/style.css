@@ -6,6 +6,7 @@
   color-scheme: dark;
   --gold: #ffc95c;
   --violet: #c9a2ff;
+  --neutral: #b9c2c2;
   --ink: #0a1c20;
   --radius: 10px;
   --font-heading: "Iowan Old Style", "Palatino Linotype", Palatino, Georgia, serif;
@@ -27,6 +28,7 @@
 /* Anything inside one of these can take that side's color. */
 .gold { --side: var(--gold) }
 .violet { --side: var(--violet) }
+.neutral { --side: var(--neutral) }
 
 p, h1, h2, h3 { margin: 0 }
 

@@ -133,7 +133,8 @@ pub fn Record.winner(self) -> Side? {
 
   game = @game()
   if not game.is_over() { return none }
-  game.leader() else :gold
+  :puzzle(puzzle) = @mode else return game.leader()
+  if puzzle.is_solved(game) { :gold } else { none }
 }
 
 // Whether the person at the screen has beaten the computer, or solved the puzzle.
@@ -145,12 +146,7 @@ pub fn Record.is_won(self) -> Bool {
     result == (@mode != :friends and @game().is_over() and is_ahead)
   }
 
-  game = @game()
-  game.is_over() and match @mode {
-    :duel(_) => game.leader() == :gold
-    :puzzle(puzzle) => puzzle.is_solved(game)
-    :friends => false
-  }
+  @mode != :friends and @winner() == :gold
 }
 
 // Whether this is the same game as an earlier one, with any new throws at the end.
