@@ -281,3 +281,14 @@ test "a first visit can be played even if its deal can't be saved" {
   play(tab, 1, 3)
   expect tab.is_visible("Turn 3")
 }
+
+const learn = "Learn with a puzzle"
+
+test "the puzzle isn't offered while the first stone is in the air, and is again after Undo" {
+  tab = open_game(helpers.saved_game(:duel(:otter), []))
+  expect tab.is_visible(learn)
+  start_throw(tab, 2, 4)
+  expect tab.is_visible("You throw…") and not tab.is_visible(learn)
+  tab.click("Undo")
+  expect tab.is_visible(learn)
+}
