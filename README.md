@@ -12,14 +12,6 @@ It's a web page written in Stet, whose pages are experimental. It has been tried
     stet test --scripts # also runs those in test/, which try the built site in Chromium
     stet release        # writes the site to site/dist
 
-## Questions for the owner
-
-- Should a game that's been replaced be recoverable? Undo has no Redo, and a new game replaces the
-  old one for good. The menu warns of that, but "Learn with a puzzle" doesn't, and it's offered until
-  the first turn has played out.
-- Should the Heron always cancel when it can? It sometimes lets you take a leaf, if cancelling would
-  do no better against your best reply.
-
 ## Playing
 
 Click or drag on the pond to choose a line, or use the buttons under it, and then press **Throw**.
@@ -41,6 +33,9 @@ and a solved puzzle is Gold's win. Every draw and every unsolved puzzle has the 
 
 The game is saved in the browser as you play, and is the same in every tab. If two tabs throw for
 the same turn at the same moment, only one of the throws is kept.
+
+A new game replaces the old one for good, and there's no Redo. The menu warns of that while a game is
+under way. **Learn with a puzzle** doesn't, so it's offered only while the game has no throw.
 
 ## The rules
 
@@ -98,7 +93,8 @@ always does.
   a meeting gains as much as making one. A leaf counts for less if another stone comes before it's won.
 - The Duckling, the Frog and the Otter never pass over one of their lines that would cancel one more
   meeting, or win one more leaf, and leave them no worse off at any other leaf.
-- The Heron picks the line that it rates highest after your best reply. So it may leave a meeting alone.
+- The Heron picks the line that it rates highest after your best reply. So it may leave a meeting alone,
+  when cancelling does no better against that reply.
 - With the game's last stone, a rival gets the best final margin that any of its lines could. With
   the stone before that, the Heron makes sure of as good a margin as any line could.
 

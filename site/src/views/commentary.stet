@@ -23,8 +23,8 @@ pub view History() {
         "Each touch of a stone starts a ring, which widens by one cell a turn. Gold rings count +1, "
         "and violet ones −1. Build a net wave as high as a leaf's number, and it's yours."
       </p>
-      if session.record.mode is not :puzzle(_) and session.wins.is_empty() {
-        <button on.click={session.start(:puzzle(:meet))}>"Learn with a puzzle"</button>
+      if session.offers_lesson {
+        <button on.click={session.start_lesson()}>"Learn with a puzzle"</button>
       }
     } else {
       <h2>"So far"</h2>
