@@ -107,7 +107,8 @@ browser's storage, or what's drawn.
   over ten deals, each rival outscores the one before it.
 - That a rival answers each throw just once, and that Undo then gives back the same game as before.
 - That a deal's leaves don't touch, and what they're worth in all.
-- Which throws a puzzle makes itself, that its goal is the one in its brief, and that it can be solved.
+- Which throws a puzzle makes itself, that its goal and its rival's answers are those in its brief, and
+  that it can be solved.
 - A puzzle's hints. They're compared with a plain search in every position that a puzzle can reach,
   and the longest searches are timed on the built site.
 - That other hints help. Outside a puzzle, a hint is the line that the Heron would choose.

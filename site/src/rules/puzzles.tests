@@ -57,3 +57,27 @@ test "a throw that falls a leaf short, or lets the rival have one, doesn't solve
   shared = ending(:tables, Throw { row: 1, stride: 4 })
   expect tally(shared) == (2, 1) and not Puzzle.tables.is_solved(shared)
 }
+
+// The throws that a brief announces, each of which it writes as "square 8 with stride 3".
+fn announced(brief: Str) -> List<Throw> {
+  parts = brief.split_text("square ").list()
+  parts[1..].map(part => {
+    expect part[1..].starts_with(" with stride ")
+    Throw { row: Int(part[0] - '1'), stride: Int(part[14] - '0') }
+  })
+}
+
+test "once you've thrown, a puzzle's rival makes just the throws that its brief announces" {
+  puzzle = Puzzle.all[each(0..Puzzle.all.size)]
+  yours = all_throws()[each(0..27)]
+  var game = puzzle.start(), answers = List<Throw>()
+  while puzzle.given_throw(game) is some(opening) { game = game.played(opening) }
+  while game.thrower() is some(side) {
+    given = puzzle.given_throw(game)
+    expect (given is none) == (side == :gold)
+    if given is some(answer) { answers.push(answer) }
+    game = game.played(given else yours)
+  }
+
+  expect answers == announced(brief_of(puzzle))
+}

@@ -130,6 +130,22 @@ test "a hint says when a puzzle is lost, and after Undo the hints solve it" {
   expect tab.texts(css(".prompt")) == ["Solved. You 9, Rival 0."]
 }
 
+test "Crosswind's rival throws as its brief says" {
+  set_time_limit(120s)
+  tab = open_game(saved_game(:puzzle(:crosswind), []))
+  expect tab.has_text(
+    css(".prompt"),
+    "square 8 with stride 3, and then from square 9 with stride 5.",
+  )
+  play(tab, 8, 4)
+  play(tab, 3, 5)
+  test_tabs.wait(5s)
+  turns = tab.texts(css(".history li")).reversed()
+  expect turns[1].starts_with("2 Rival throws from square 8, stride 3.")
+  expect turns[3].starts_with("4 Rival throws from square 9, stride 5.")
+  expect tab.texts(css(".prompt")) == ["Solved. You 9, Rival 0."]
+}
+
 test "the hints solve Harvest, and say when its first throw has lost it" {
   set_time_limit(120s)
   tab = open_game(saved_game(:puzzle(:harvest), []))
