@@ -97,6 +97,7 @@ always does.
   when cancelling does no better against that reply.
 - With the game's last stone, a rival gets the best final margin that any of its lines could. With
   the stone before that, the Heron makes sure of as good a margin as any line could.
+- Outside a puzzle, Hint gives the line that the Heron would choose, whoever the rival is.
 
 ## What's only tested
 
@@ -111,7 +112,7 @@ browser's storage, or what's drawn.
   that it can be solved.
 - A puzzle's hints. They're compared with a plain search in every position that a puzzle can reach,
   and the longest searches are timed on the built site.
-- That other hints help. Outside a puzzle, a hint is the line that the Heron would choose.
+- That the Heron's line is a helpful hint.
 - Everything on the screen: the painted waves and leaves, the commentary, the mouse, touch and keys,
   saving, and two tabs on one game. The forecast's table is read back whole with a leaf won, with a
   line chosen, and after that line is thrown. Games are played to a win for each side, and to a draw,

@@ -1,6 +1,7 @@
 import test_tabs { css, open_tab, wait }
 import ./helpers { click_cell, open_game, painted_row, play, point_at_cell, pressed, start_throw }
 import ./rules/record { Mode }
+import ./rules/rivals { Rival }
 
 with test_tabs
 
@@ -97,6 +98,14 @@ test "a hint chooses a line that meets the threat, and doesn't throw it" {
   tab = open_game(helpers.gold_about_to_win_b)
   tab.click("Hint")
   expect tab.texts(css(".spoiled")) == ["Stopped Gold takes B3"] and tab.is_enabled("Throw")
+}
+
+test "a hint is the Heron's line, whoever the rival is" {
+  set_time_limit(120s)
+  rival = Rival.all[each(0..Rival.all.size)]
+  tab = open_game(helpers.saved_game(:duel(rival), [(6, 3), (8, 3)]))
+  tab.click("Hint")
+  expect pressed(tab) == ["4", "4"]
 }
 
 test "two tabs play one game, and each drops its line when the other moves" {

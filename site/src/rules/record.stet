@@ -203,6 +203,15 @@ pub fn Record.undone(self) -> Record? {
 
 // A good throw for whoever's turn it is. It's none if a puzzle can no longer be solved.
 pub fn Record.hint(self) -> Throw? {
+  // Outside a puzzle, it's the Heron's line, whoever the rival is.
+  claim if @mode is not :puzzle(_) {
+    if @game().thrower() is some(side) {
+      result == Rival.heron.choose(@game(), side, @seed)
+    } else {
+      result is none
+    }
+  }
+
   game = @game()
   if @mode is :puzzle(puzzle) { return puzzle.way_on(game) }
   Rival.heron.choose(game, try game.thrower(), @seed)
