@@ -46,7 +46,8 @@ pub live can_undo = @record.undone() is not none
 pub live can_throw = @player is not none and aim.chosen is not none
 
 // The first puzzle starts with no warning, so it's offered only while there's no throw to lose.
-pub live offers_lesson = @record.mode is not :puzzle(_) and @record.throws.is_empty() and @wins.is_empty()
+pub live offers_lesson =
+  @record.mode is not :puzzle(_) and @record.throws.is_empty() and @wins.is_empty()
 
 // A stone that's in the air has left its thrower's hand.
 pub fn stones_left(side: Side) -> Int { (playback.beat?.turn.after else @game).stones_left(side) }
