@@ -22,6 +22,11 @@ your line would change. Point at a figure, tap it, or reach it with Tab and the 
 rings that make it. The slider runs the pond forward. **Hint** suggests a line, and **Undo** takes back
 a throw.
 
+In every game, a sentence says what the line that you're trying does: which leaves it takes, saves or
+delays, in order of their names. The prompt says "unless you cancel the wave" of a leaf that some line
+takes or saves, and of any other that's due to be lost, that this stone can't stop it. A leaf has a
+badge for the wave under it only while a turn plays or you look ahead.
+
 A tapped figure's rings stay while you scroll, and its count moves to the top of the pond once the
 figure is out of sight. They go at a second tap, at a tap or a click anywhere else, when the slider is
 moved, and whenever the game changes, which includes a turn playing out. They give way while the mouse
@@ -36,6 +41,35 @@ the same turn at the same moment, only one of the throws is kept.
 
 A new game replaces the old one for good, and there's no Redo. The menu warns of that while a game is
 under way. **Learn with a puzzle** doesn't, so it's offered only while the game has no throw.
+
+On a phone, upright or on its side, the whole pond, the controls, the sentence and the leaves to pick
+are on the screen together. The plans are beside the pond, and scroll by themselves.
+
+## Plans
+
+On a person's turn, except in a puzzle, you can **pick** a floating leaf by its button. The pond marks
+it, and dims the rings that won't reach it. Those include a ring that's under it now, and the same
+rings stay dim as the slider moves. A figure that you look at has the rings to itself, as ever. The
+pick ends when you pick that leaf again, at Escape, which also clears the line, and at any change to
+the game, in any tab.
+
+Plans suppose that the other side throws nothing more. A line *takes* a leaf if the forecast then gives
+it to you, and before didn't, or gave it later. It *saves* one that was due to the other side, and is
+then due to nobody. Putting the loss off only *delays* it. The picked leaf's list has:
+
+1. Every line that takes it, with the turn.
+2. Every line that saves it.
+3. Two-stone plans that take it, with one line now and one on your next turn. These show only if no
+   single line takes it, it isn't already due to you, and you have two stones left. Each first line
+   appears once, with its best second.
+
+A plan's gain is what it adds to your final lead, over all leaves, compared with nobody throwing again.
+Each group goes by higher gain, sooner turn, the first line's lower square and shorter stride, and then
+the second's. It shows five, and a button for the rest. The list appears within a quarter of a second,
+and says when the leaf is already due to you, and when there's no plan.
+
+Choosing a plan chooses its first line, and the pick and the list stay. Neither picking nor choosing
+ever changes the game.
 
 ## The rules
 
