@@ -41,7 +41,7 @@ h1 {
 .game {
   display: grid;
   /* The pond is as wide as it can be while its controls are still on the screen. */
-  grid-template-columns: minmax(0, max(38rem, (100dvh - 17rem) * 1.73)) 22rem;
+  grid-template-columns: minmax(0, max(38rem, (100dvh - 19rem) * 1.73)) 22rem;
   justify-content: center;
   align-content: start;
   align-items: start;

@@ -5,7 +5,7 @@ import ./state/look_ahead
 import ./state/session
 import ./state/sound
 import ./views/board { Board }
-import ./views/commentary { History, Status }
+import ./views/commentary { History, Promise, Status }
 import ./views/controls { Controls }
 import ./views/forecast_panel { ForecastPanel }
 import ./views/game_menu { GameMenu }
@@ -27,6 +27,7 @@ view Page() {
         <Board/>
         if session.is_finished { <Result on.choose_game={@shows_menu = true}/> }
       </div>
+      <Promise/>
       <Controls/>
     </div>
     <div class="column">

@@ -12,6 +12,18 @@ pub fn saved_game(mode: Mode, lines: [(Int, Int)]) -> Text {
   json.encode(Record { mode, seed: 1, throws: lines.map(((row, stride)) => Throw { row, stride }) })
 }
 
+// Reads throws as a player writes them, such as "7/3 9/3", with the squares counted from 1.
+pub fn throws_of(written: Str) -> List<Throw> {
+  written.words().list().map(line => Throw { row: line[0] - '1', stride: line[2] - '0' })
+}
+
+// A game for two on the deal of seed 1, after those throws.
+pub fn friends_after(written: Str) -> Record {
+  Record { mode: :friends, seed: 1, throws: throws_of(written) }
+}
+
+pub fn open_after(written: Str) -> BrowserTab { open_game(json.encode(friends_after(written))) }
+
 // Opens the page with a saved game, and with few frames so that waiting is cheap.
 pub fn open_game(saved: Str) -> BrowserTab {
   tab = open_blank_tab()
@@ -72,9 +84,13 @@ pub fn painted_row(tab: BrowserTab, row: Int) -> Text {
   symbols
 }
 
-pub fn start_throw(tab: BrowserTab, square: Int, stride: Int) {
+pub fn choose_line(tab: BrowserTab, square: Int, stride: Int) {
   tab.click("Square {square}")
   tab.click("Stride {stride}")
+}
+
+pub fn start_throw(tab: BrowserTab, square: Int, stride: Int) {
+  choose_line(tab, square, stride)
   tab.click("Throw")
 }
 

@@ -1,7 +1,9 @@
 // How the page puts things into words.
 import ./paint/timing { Beat }
+import ./rules/effects { Effect }
 import ./rules/forecast { Meeting, Swell, forecast, schedule }
 import ./rules/game { Game }
+import ./rules/pond { Leaf }
 import ./rules/puzzles { brief_of }
 import ./rules/record { Record, Turn }
 import ./rules/stones { Side }
@@ -70,6 +72,18 @@ pub fn happening(record: Record, beat: Beat) -> Text {
   if beat.stage == :gathering { return captures(record, beat.turn).join(" ") }
   side = beat.turn.before.thrower() else return "The stones are gone, and the rings roll on…"
   "{doing(record, side, "throw")}…"
+}
+
+// What a line would do, as in "Saves B3. Takes K3 on turn 7."
+pub fn promise(effects: [(Leaf, Effect)]) -> Text {
+  if effects.is_empty() { return "Takes or saves nothing yet." }
+  sentences = effects.map(((leaf, effect)) => match effect {
+    :takes(turn) => "Takes {leaf.label()} on turn {turn}."
+    :saves => "Saves {leaf.label()}."
+    :delays(turn) => "Delays {leaf.label()} to turn {turn}."
+  })
+
+  sentences.join(" ")
 }
 
 // What the player should be thinking about, given the meetings that are due.

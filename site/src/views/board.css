@@ -12,7 +12,7 @@ canvas {
 
 @media (max-width: 600px) {
   canvas {
-    width: clamp(15rem, (100svh - 17rem) * 588 / 1020, 100%);
+    width: clamp(15rem, (100svh - 19.5rem) * 588 / 1020, 100%);
     aspect-ratio: 588 / 1020;
     margin-inline: auto;
   }

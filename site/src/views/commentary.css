@@ -1,5 +1,5 @@
-/* It has room for its longest words, so that the pond never moves under the pointer. */
-.prompt {
+/* Each has room for its longest words, so that the pond never moves under the pointer. */
+.prompt, .promise {
   align-content: center;
   min-height: 2lh;
   font-size: 1rem;
@@ -7,6 +7,8 @@
   text-align: center;
   text-wrap: balance;
 }
+
+.promise { min-height: 1lh; font-weight: 600 }
 
 .panel p { color: var(--muted-foreground); font-size: 0.875rem; line-height: 1.35 }
 
@@ -27,5 +29,7 @@
 .history strong { flex: none; width: 1.6rem; color: var(--side) }
 
 @media (max-width: 600px) {
-  .prompt { min-height: 3lh; font-size: 0.85rem; line-height: 1.15 }
+  .prompt, .promise { font-size: 0.85rem; line-height: 1.15 }
+  .prompt { min-height: 3lh }
+  .promise { min-height: 2lh }
 }

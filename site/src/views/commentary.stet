@@ -1,5 +1,7 @@
 // What to do now, and what has happened so far.
+import ../rules/effects { effects }
 import ../rules/forecast { schedule }
+import ../state/aim
 import ../state/future
 import ../state/playback
 import ../state/session
@@ -13,6 +15,15 @@ live status = match playback.beat {
 
 pub view Status() {
   <p class="prompt" role="status">{@status}</p>
+}
+
+// What the line that's being tried would do.
+pub view Promise() {
+  <p class="promise" aria-live="polite">
+    if (session.player, aim.shown) is (some(side), some(line)) {
+      {words.promise(effects(session.game, side, line))}
+    }
+  </p>
 }
 
 pub view History() {

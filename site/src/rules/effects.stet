@@ -1,0 +1,60 @@
+// What one more stone would do to each leaf, if nobody threw after it.
+import ./game { Game }
+import ./pond { Capture, Leaf, Pond }
+import ./rings { ring_life }
+import ./stones { Side, Throw }
+
+pub type Effect = takes(turn: Int) | saves | delays(turn: Int)
+
+// The pond once its rings have done all that they will. Its captures are the forecast's, by
+// `forecast_comes_true`, and moving the water is the cheaper way to find them.
+pub fn settled(pond: Pond) -> Pond { pond.after(ring_life) }
+
+// What a side has done to a leaf, given who was to get it before and who is to get it after.
+pub fn effect_of(side: Side, before: Capture?, after: Capture?) -> Effect? {
+  spec was_lost = before?.side == side.other()
+  claim every turn: Int {
+    spec was_as_soon = before is some(due) and due.side == side and due.turn <= turn
+    (result == :takes(turn)) == (after == Capture { side, turn } and not was_as_soon)
+  }
+
+  claim (result == :saves) == (was_lost and after is none)
+  claim every turn: Int {
+    spec was_sooner = before is some(due) and due.turn < turn
+    (result == :delays(turn))
+      == (was_lost and was_sooner and after == Capture { side: side.other(), turn })
+  }
+
+  match (before, after) {
+    (some(was), some(now)) if was.side == now.side => if now.side == side {
+      if now.turn < was.turn { :takes(now.turn) } else { none }
+    } else {
+      if now.turn > was.turn { :delays(now.turn) } else { none }
+    }
+    (_, some(now)) if now.side == side => :takes(now.turn)
+    (some(was), none) if was.side != side => :saves
+    else => none
+  }
+}
+
+// Each leaf that this turn's stone would make a difference to, in order of their names.
+pub fn effects(game: Game, side: Side, line: Throw) -> List<(Leaf, Effect)> {
+  claim every found: (Leaf, Effect) {
+    result.has(found) == any i, leaf in game.pond.leaves {
+      spec was = game.pond.after(6).leaves[i].capture
+      spec now = game.splashed(line).after(6).leaves[i].capture
+      found.0 == leaf and effect_of(side, was, now) == found.1
+    }
+  }
+
+  claim every i in 1..result.size { result[i - 1].0.name <= result[i].0.name }
+
+  (before, after) = (settled(game.pond), settled(game.splashed(line)))
+  each_leaf = List.filled_by(game.pond.leaves.size, i => {
+    (game.pond.leaves[i], effect_of(side, before.leaves[i].capture, after.leaves[i].capture))
+  })
+
+  each_leaf
+    .filter_map(((leaf, effect)) => (leaf, try effect))
+    .sorted_by(((leaf, _)) => leaf.name[..])
+}

@@ -1,0 +1,38 @@
+import test_tabs { BrowserTab, css, wait }
+import ../helpers { choose_line, open_after, open_game, saved_game }
+
+with test_tabs
+
+fn promised(tab: BrowserTab) -> Text { tab.texts(css(".promise")).join("") }
+
+test "the sentence says what the chosen line does, in order of leaf names" {
+  set_time_limit(120s)
+  (thrown, square, stride, sentence) = each(
+    ("", 7, 4, "Takes or saves nothing yet."),
+    ("7/3 9/3 1/3", 2, 4, "Saves B3. Takes K3 on turn 7."),
+    ("1/3 1/4 5/4 7/5 4/5 6/4", 2, 4, "Delays B3 to turn 9. Takes G3 on turn 7."),
+  )
+  tab = open_after(thrown)
+  expect promised(tab) == ""
+  choose_line(tab, square, stride)
+  expect promised(tab) == sentence
+  tab.click("Throw")
+  expect promised(tab) == ""
+}
+
+test "a puzzle has the sentence too, for a chosen line or for Hint's" {
+  set_time_limit(120s)
+  tab = open_game(saved_game(:puzzle(:cancel), []))
+  if each(true, false) { choose_line(tab, 5, 4) } else { tab.click("Hint") }
+  expect promised(tab) == "Saves A3. Saves B3."
+}
+
+test "the sentence follows the mouse over the pond, which stays where it is" {
+  tab = open_after("7/3 9/3 1/3")
+  pond = tab.bounding_box(css("canvas"))
+  helpers.point_at_cell(tab, 5, 1)
+  expect promised(tab) == "Saves B3. Takes K3 on turn 7."
+  expect tab.bounding_box(css("canvas")) == pond
+  tab.hover(css("h1"))
+  expect promised(tab) == ""
+}
