@@ -1,6 +1,6 @@
 // How the page puts things into words.
 import ./paint/timing { Beat }
-import ./rules/effects { Effect }
+import ./rules/effects { Effect, unstoppable }
 import ./rules/forecast { Meeting, Swell, forecast, schedule }
 import ./rules/game { Game }
 import ./rules/pond { Leaf }
@@ -86,6 +86,22 @@ pub fn promise(effects: [(Leaf, Effect)]) -> Text {
   sentences.join(" ")
 }
 
+fn warning(taker: Str, threats: [Meeting], lost: [Leaf]) -> Text {
+  open = leaves_in(threats.filter(meeting => not lost.has(meeting.leaf)))
+  sealed = leaves_in(threats.filter(meeting => lost.has(meeting.leaf)))
+
+  var sentences = List<Text>()
+  if not open.is_empty() {
+    sentences.push("{taker} will take {open} unless you cancel the wave.")
+  }
+
+  if not sealed.is_empty() {
+    sentences.push("This stone can't stop {taker} taking {sealed}.")
+  }
+
+  sentences.join(" ")
+}
+
 // What the player should be thinking about, given the meetings that are due.
 pub fn prompt(record: Record, game: Game, meetings: [Meeting]) -> Text {
   side = game.thrower() else return "{verdict(record, game)}. {final_score(record, game)}"
@@ -93,7 +109,7 @@ pub fn prompt(record: Record, game: Game, meetings: [Meeting]) -> Text {
   whose = if record.is_you(side) { "Your" } else { "{record.name_of(side)}'s" }
   threats = meetings.filter(meeting => meeting.side != side)
   advice = if not threats.is_empty() {
-    "{record.name_of(side.other())} will take {leaves_in(threats)} unless you cancel the wave."
+    warning(record.name_of(side.other()), threats, unstoppable(game, side))
   } else if game.pond.turn < 2 {
     "Choose a line on the pond or with the buttons, and then press Throw."
   } else {

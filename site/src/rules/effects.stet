@@ -2,7 +2,7 @@
 import ./game { Game }
 import ./pond { Capture, Leaf, Pond }
 import ./rings { ring_life }
-import ./stones { Side, Throw }
+import ./stones { Side, Throw, all_throws }
 
 pub type Effect = takes(turn: Int) | saves | delays(turn: Int)
 
@@ -57,4 +57,21 @@ pub fn effects(game: Game, side: Side, line: Throw) -> List<(Leaf, Effect)> {
   each_leaf
     .filter_map(((leaf, effect)) => (leaf, try effect))
     .sorted_by(((leaf, _)) => leaf.name[..])
+}
+
+// The leaves that the other side will get, whichever line this turn's stone takes.
+pub fn unstoppable(game: Game, side: Side) -> List<Leaf> {
+  claim every leaf: Leaf {
+    result.has(leaf) == any i, lost in game.pond.leaves {
+      lost == leaf and every line: Throw {
+        game.splashed(line).after(6).leaves[i].belongs_to(side.other())
+      }
+    }
+  }
+
+  endings = all_throws().map(line => settled(game.splashed(line)))
+  List
+    .filled_by(game.pond.leaves.size, i => i)
+    .filter(i => endings.all(ending => ending.leaves[i].capture?.side == side.other()))
+    .map(i => game.pond.leaves[i])
 }

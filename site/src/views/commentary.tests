@@ -36,3 +36,16 @@ test "the sentence follows the mouse over the pond, which stays where it is" {
   tab.hover(css("h1"))
   expect promised(tab) == ""
 }
+
+test "the prompt offers to cancel only the waves that this stone can stop" {
+  tab = open_after("1/3 1/4 5/4 7/5 4/5 6/4")
+  expect tab.texts(css(".prompt")) == [
+    "Gold's turn. Violet will take E3 and J3 unless you cancel the wave. This stone can't stop Violet taking B3.",
+  ]
+}
+
+test "the prompt doesn't speak of cancelling when nothing can be stopped" {
+  tab = open_after("3/4 2/4 5/4")
+  expect tab.texts(css(".prompt"))
+    == ["Violet's turn. This stone can't stop Gold taking E3 and D3."]
+}
