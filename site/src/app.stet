@@ -11,6 +11,7 @@ import ./views/forecast_panel { ForecastPanel }
 import ./views/game_menu { GameMenu }
 import ./views/help { Help }
 import ./views/keys
+import ./views/planner { Planner }
 import ./views/result { Result }
 import ./views/scores { Scores }
 
@@ -31,6 +32,7 @@ view Page() {
       <Controls/>
     </div>
     <div class="column">
+      if session.record.mode is not :puzzle(_) { <Planner/> }
       <ForecastPanel/>
       <History/>
     </div>

@@ -106,3 +106,8 @@ pub fn start_game(tab: BrowserTab, title: Str) {
   tab.click("New game")
   tab.click(css(".choice", showing: title))
 }
+
+// The leaf whose button is pressed, if any is.
+pub fn picked(tab: BrowserTab) -> List<Text> { tab.texts(css(".leaves [aria-pressed=true]")) }
+
+pub fn promised(tab: BrowserTab) -> Text { tab.texts(css(".promise")).join("") }

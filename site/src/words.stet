@@ -3,10 +3,11 @@ import ./paint/timing { Beat }
 import ./rules/effects { Effect, unstoppable }
 import ./rules/forecast { Meeting, Swell, forecast, schedule }
 import ./rules/game { Game }
+import ./rules/plans { Plan, Plans }
 import ./rules/pond { Leaf }
 import ./rules/puzzles { brief_of }
 import ./rules/record { Record, Turn }
-import ./rules/stones { Side }
+import ./rules/stones { Side, Throw }
 
 pub fn signed(net: Int) -> Text {
   if net > 0 { "+{net}" } else if net < 0 { "−{-net}" } else { "0" }
@@ -21,6 +22,11 @@ pub fn swell(rings: Swell) -> Text {
 pub fn doing(record: Record, side: Side, verb: Str) -> Text {
   ending = if record.is_you(side) { "" } else { "s" }
   "{record.name_of(side)} {verb}{ending}"
+}
+
+// A side's name in the middle of a sentence.
+fn mention(record: Record, side: Side) -> Text {
+  if record.is_you(side) { "you" } else { record.name_of(side) }
 }
 
 fn listed(items: [Text]) -> Text {
@@ -51,7 +57,7 @@ fn consequences(record: Record, turn: Turn) -> List<Text> {
   }
 
   for meeting in made {
-    winner = if record.is_you(meeting.side) { "you" } else { record.name_of(meeting.side) }
+    winner = mention(record, meeting.side)
     sentences.push("{meeting.leaf.label()} is lined up for {winner} on turn {meeting.turn}.")
   }
 
@@ -84,6 +90,32 @@ pub fn promise(effects: [(Leaf, Effect)]) -> Text {
   })
 
   sentences.join(" ")
+}
+
+// What's said above a leaf's plans.
+pub fn about_plans(record: Record, side: Side, leaf: Leaf, plans: Plans) -> Text {
+  var sentences = List<Text>()
+  if plans.due is some(turn) {
+    sentences.push("{leaf.label()} is already due to {mention(record, side)} on turn {turn}.")
+    if plans.is_empty() { sentences.push("There's no plan that takes it sooner.") }
+  } else if plans.is_empty() {
+    sentences.push("There's no plan for {leaf.label()}.")
+  }
+
+  sentences.push("Plans suppose that {record.name_of(side.other())} throws nothing more.")
+  sentences.join(" ")
+}
+
+fn written(line: Throw) -> Text { "{line.row + 1}/{line.stride}" }
+
+pub fn lines_of(plan: Plan) -> Text {
+  second = plan.second else return written(plan.first)
+  "{written(plan.first)} then {written(second)}"
+}
+
+pub fn reward_of(plan: Plan) -> Text {
+  turn = plan.turn else return "gain {plan.gain}"
+  "turn {turn}, gain {plan.gain}"
 }
 
 fn warning(taker: Str, threats: [Meeting], lost: [Leaf]) -> Text {

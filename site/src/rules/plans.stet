@@ -1,6 +1,6 @@
 // The ways to take or save one leaf, supposing that the other side throws nothing more. A leaf is
 // named by its place in the pond's list.
-import ./effects { Effect, effect_of, settled }
+import ./effects { effect_of, settled }
 import ./game { Game }
 import ./pond { Pond }
 import ./stones { Side, Throw, all_throws }

@@ -5,6 +5,7 @@ import ../rules/record { Mode, Record }
 import ../rules/stones { Side }
 import ./aim
 import ./look_ahead
+import ./pick
 import ./playback
 
 var first_seed = new_seed()
@@ -107,5 +108,6 @@ fn replace_record(next: Record) {
 fn settle() {
   aim.clear()
   look_ahead.clear()
+  pick.clear()
   playback.stop()
 }

@@ -1,9 +1,7 @@
-import test_tabs { BrowserTab, css, wait }
-import ../helpers { choose_line, open_after, open_game, saved_game }
+import test_tabs { css }
+import ../helpers { choose_line, open_after, open_game, promised, saved_game }
 
 with test_tabs
-
-fn promised(tab: BrowserTab) -> Text { tab.texts(css(".promise")).join("") }
 
 test "the sentence says what the chosen line does, in order of leaf names" {
   set_time_limit(120s)

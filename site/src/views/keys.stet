@@ -1,6 +1,7 @@
 // Playing from the keyboard.
 import widgets/shortcuts { Command }
 import ../state/aim
+import ../state/pick
 import ../state/session
 
 pub type Action = move_row(Int) | move_stride(Int) | throw | put_down | hint | undo
@@ -14,7 +15,7 @@ pub live commands: List<Command<Action>> = [
   Command { id: :move_stride(-1), label: "Shorter stride", keys: @stride_keys.0 },
   Command { id: :move_stride(1), label: "Longer stride", keys: @stride_keys.1 },
   Command { id: :throw, label: "Throw", keys: "t" },
-  Command { id: :put_down, label: "Clear the line", keys: "escape" },
+  Command { id: :put_down, label: "Clear the line and the pick", keys: "escape" },
   Command { id: :hint, label: "Hint", keys: "h" },
   Command { id: :undo, label: "Undo", keys: "u" },
 ]
@@ -32,7 +33,10 @@ pub fn press(event: KeyEvent) {
     :move_row(step) => aim.move_row(step)
     :move_stride(step) => aim.move_stride(step)
     :throw => session.throw_stone()
-    :put_down => aim.clear()
+    :put_down => {
+      aim.clear()
+      pick.clear()
+    }
     :hint => session.hint()
   }
 }
