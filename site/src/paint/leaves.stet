@@ -2,11 +2,12 @@
 import browser
 import math { tau }
 import ../rules/forecast { Meeting }
+import ../rules/grid { Cell }
 import ../rules/pond { Leaf }
 import ../rules/rings { favored_by }
 import ../rules/stones { Side }
 import ../words { signed }
-import ./brush { Brush, color_of, ink }
+import ./brush { Brush, color_of, foam, ink }
 import ./layout { Point, center_of, direction, from_edge, scatter }
 import ./timing { eased }
 
@@ -32,6 +33,19 @@ pub fn paint_meeting(brush: Brush, meeting: Meeting) {
     brush.slab(tag, 76.0, 22.0, 11.0, color.at(1.0))
     brush.write("turn {meeting.turn}", tag, 15, ink.at(1.0))
   })
+}
+
+// Marks the picked leaf with four corners, which can't be taken for a ring or a meeting's halo.
+pub fn paint_pick(brush: Brush, cell: Cell) {
+  for corner in 0..4 {
+    brush.placed(center_of(cell), F64(corner) * tau / 4.0, () => {
+      brush.pen.begin_path()
+      brush.pen.move_to(44, 24)
+      brush.pen.line_to(44, 44)
+      brush.pen.line_to(24, 44)
+      brush.stroke(6.0, foam.at(1.0))
+    })
+  }
 }
 
 // A leaf that's been won leaps up in a burst of light, and then flies to its winner's bank.

@@ -4,8 +4,8 @@ import ../rules/rings { wave, widened }
 import ../rules/stones { Side }
 import ./brush { Brush, foam }
 import ./layout
-import ./leaves { paint_floating, paint_meeting, paint_won }
-import ./ripples { paint_ring, paint_waves }
+import ./leaves { paint_floating, paint_meeting, paint_pick, paint_won }
+import ./ripples { dimmed, paint_ring, paint_waves }
 import ./scene { Scene }
 import ./scenery { paint_bank, paint_water }
 import ./skipping { paint_aim, paint_flight, paint_squares }
@@ -33,13 +33,12 @@ fn paint_forecast_frame(brush: Brush) {
 
 fn paint_ripples(brush: Brush, scene: Scene) {
   for ring in scene.pond.rings {
-    is_dimmed = scene.focus is some(cell) and not ring.is_under(cell)
-    paint_ring(brush, ring, scene.spread, if is_dimmed { 0.15 } else { 1.0 })
+    paint_ring(brush, ring, scene.spread, if scene.dims(ring) { dimmed } else { 1.0 })
   }
 
   if scene.focus is not none { return }
-  paint_waves(brush, scene.pond.rings, 1.0 - scene.spread)
-  if scene.spread > 0.0 { paint_waves(brush, widened(scene.pond.rings), scene.spread) }
+  paint_waves(brush, scene, scene.pond.rings, 1.0 - scene.spread)
+  if scene.spread > 0.0 { paint_waves(brush, scene, widened(scene.pond.rings), scene.spread) }
 }
 
 fn paint_lines(brush: Brush, scene: Scene) {
@@ -56,6 +55,8 @@ fn paint_leaves(brush: Brush, scene: Scene) {
   for meeting in scene.meetings {
     if meeting.turn >= scene.pond.turn { paint_meeting(brush, meeting) }
   }
+
+  if scene.pick is some(pick) { paint_pick(brush, pick.cell) }
 
   // Halfway through a step, the old wave has gone from under a leaf and the new one begins.
   rings = if scene.spread < 0.5 { scene.pond.rings } else { widened(scene.pond.rings) }

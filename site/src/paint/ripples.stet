@@ -4,16 +4,23 @@ import ../rules/grid
 import ../rules/rings { Ring, favored_by, ring_life, wave }
 import ./brush { Brush, color_of }
 import ./layout { cell_size, center_of }
+import ./scene { Scene }
 
 // How wide a ring is drawn before it has begun to spread.
 pub const splash_radius = 14.0
 
-// Gives each cell a bead for the side that leads there. Where the rings cancel, it has none.
-pub fn paint_waves(brush: Brush, rings: [Ring], opacity: F64) {
+// How bright a ring is when it's dimmed.
+pub const dimmed = 0.15
+
+// Gives each cell a bead for the side that leads there. Where the rings cancel, it has none. A bead
+// is dimmed if all its rings are.
+pub fn paint_waves(brush: Brush, scene: Scene, rings: [Ring], brightness: F64) {
   for cell in grid.all_cells() {
     net = wave(rings, cell)
     color = color_of(favored_by(net) else continue)
     (at, height) = (center_of(cell), F64(min(net.abs(), 4)))
+    is_lit = rings.any(ring => ring.is_under(cell) and not scene.dims(ring))
+    opacity = if is_lit { brightness } else { brightness * dimmed }
     if height > 1.0 {
       brush.glow(at, height * 13.0, color, opacity * height * 0.16)
     }

@@ -12,6 +12,16 @@ pub data Ring { center: Cell, side: Side, turn: Int, radius: Radius = 0 }
 
 pub fn Ring.is_under(self, cell: Cell) -> Bool { distance(@center, cell) == @radius }
 
+// Whether the ring crosses a cell on some turn after this one, before it fades.
+pub fn Ring.reaches_after(self, turn: Int, cell: Cell) -> Bool {
+  // A ring has radius 1 at the end of the turn on which it was thrown.
+  claim result
+    == any radius in 1..=6 { distance(@center, cell) == radius and @turn + radius - 1 > turn }
+
+  reach = distance(@center, cell)
+  1 <= reach <= ring_life and @turn + reach - 1 > turn
+}
+
 // Each touch of a stone starts a ring.
 pub fn rings_from(side: Side, throw: Throw, turn: Int) -> List<Ring> {
   claim result.map(ring => ring.center) == throw.touches(side)

@@ -2,11 +2,12 @@
 import browser
 import ../paint/layout { Point }
 import ../paint/picture { paint }
-import ../paint/scene { Scene }
+import ../paint/scene { Pick, Scene }
 import ../rules/stones { Throw }
 import ../state/aim
 import ../state/future
 import ../state/look_ahead
+import ../state/pick
 import ../state/playback
 import ../state/session
 
@@ -30,7 +31,8 @@ fn animate(canvas: HTMLCanvasElement) {
 fn current_scene() -> Scene {
   waiting = Scene { pond: session.game.pond, thrower: session.player, throw: aim.shown }
   scene = playback.scene_now() else look_ahead.applied_to(waiting)
-  Scene { ..scene, meetings: future.meetings }
+  picked = pick.leaf.map(leaf => Pick { cell: leaf.cell, turn: session.game.pond.turn })
+  Scene { ..scene, meetings: future.meetings, pick: picked }
 }
 
 fn throw_at(event: PointerEvent) -> Throw? {

@@ -52,3 +52,51 @@ test "a drag ends even if it's let go off the pond" {
   helpers.point_at_cell(tab, 13, 8)
   expect pressed(tab) == ["1", "3"]
 }
+
+// The pick's mark has a white corner here.
+fn is_marked(tab: BrowserTab, column: Int, row: Int) -> Bool {
+  helpers.color_near(tab, column, row, across: 44.0, down: 44.0).r > 200
+}
+
+// Whether the line of each of the six rings is bright, in the order in which they were started.
+// Each is looked at between two cells, where it has no bead.
+fn lit_rings(tab: BrowserTab) -> List<Bool> {
+  wait(1s)
+  [
+    (2, 6, 3, -1.4), (4, 6, 3, -0.2), (11, 8, 2, -1.3), (9, 8, 2, -2.4), (2, 0, 1, 2.0),
+    (4, 0, 1, 0.4),
+  ].map(((column, row, radius, angle)) => {
+    (across, down) = (60.0 * F64(radius) * angle.cos(), 60.0 * F64(radius) * angle.sin())
+    [-1.0, 0.0, 1.0].any(off => {
+      helpers.color_near(tab, column, row, across: across + off, down: down + off).r > 100
+    })
+  })
+}
+
+test "the pond marks the picked leaf, and dims the rings that won't reach it" {
+  set_time_limit(120s)
+  tab = open_game(helpers.gold_about_to_win_b)
+  tab.click("Pick B3")
+  expect lit_rings(tab) == [true, true, false, false, true, true]
+  expect is_marked(tab, 4, 2) and not is_marked(tab, 11, 2)
+
+  // The beads go with their rings.
+  expect helpers.color_near(tab, 5, 0).r > 120 and helpers.color_near(tab, 10, 6).r < 100
+
+  tab.press("escape")
+  expect lit_rings(tab) == [true].repeat(6) and not is_marked(tab, 4, 2)
+  expect helpers.color_near(tab, 10, 6).r > 120
+}
+
+test "a figure that's looked at has the rings to itself, and the pick then has them back" {
+  set_time_limit(120s)
+  tab = open_game(helpers.gold_about_to_win_b)
+  tab.click("Pick B3")
+
+  // On turn 4, J has Violet's ring round (11, 8), which passes through (11, 5).
+  tab.hover(css("tbody tr:nth-child(9) > :nth-child(2) .wave"))
+  wait(1s)
+  expect helpers.color_near(tab, 11, 5).r > 100 and helpers.color_near(tab, 6, 0).r < 100
+  tab.hover(css("h1"))
+  expect lit_rings(tab) == [true, true, false, false, true, true]
+}
