@@ -111,3 +111,10 @@ pub fn start_game(tab: BrowserTab, title: Str) {
 pub fn picked(tab: BrowserTab) -> List<Text> { tab.texts(css(".leaves [aria-pressed=true]")) }
 
 pub fn promised(tab: BrowserTab) -> Text { tab.texts(css(".promise")).join("") }
+
+// The color of the figure on a leaf's badge: g for gold, v for violet, or a dot if it has no badge.
+pub fn badge_of(tab: BrowserTab, column: Int, row: Int) -> Str {
+  strip = List.filled_by(12, i => color_near(tab, column, row, across: F64(22 + i), down: 20.0))
+  if strip.any(color => color.b > 200 and color.g < 180) { return "v" }
+  if strip.any(color => color.r > 200 and 150 < color.g < 210 and color.b < 110) { "g" } else { "." }
+}

@@ -11,10 +11,11 @@ import ./brush { Brush, color_of, foam, ink }
 import ./layout { Point, center_of, direction, from_edge, scatter }
 import ./timing { eased }
 
-// A leaf rises on the net wave that's under it, and has a badge for its height.
-pub fn paint_floating(brush: Brush, leaf: Leaf, net: Int, swell: F64) {
+// A leaf rises on the net wave that's under it, and may have a badge for its height.
+pub fn paint_floating(brush: Brush, leaf: Leaf, net: Int, swell: F64, has_badge: Bool) {
   at = center_of(leaf.cell)
   paint_leaf(brush, leaf, at, 1.0 + 0.05 * F64(net.abs()) * swell)
+  if not has_badge { return }
   color = color_of(favored_by(net) else return)
   brush.level(at, () => {
     badge = Point { x: 24.0, y: 20.0 }

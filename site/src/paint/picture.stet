@@ -61,12 +61,15 @@ fn paint_leaves(brush: Brush, scene: Scene) {
   // Halfway through a step, the old wave has gone from under a leaf and the new one begins.
   rings = if scene.spread < 0.5 { scene.pond.rings } else { widened(scene.pond.rings) }
   swell = (2.0 * scene.spread - 1.0).abs()
+
+  // On still water a badge would be for the turn just played, which the forecast no longer has.
+  has_badges = scene.is_playing or scene.is_forecast
   for leaf in scene.pond.leaves {
     // In a forecast, a leaf is still shown on the turn of its meeting.
     is_due = scene.meetings.any(
       meeting => meeting.leaf.cell == leaf.cell and meeting.turn == scene.pond.turn
     )
-    if leaf.is_afloat() or is_due { paint_floating(brush, leaf, wave(rings, leaf.cell), swell) }
+    if leaf.is_afloat() or is_due { paint_floating(brush, leaf, wave(rings, leaf.cell), swell, has_badges) }
   }
 
   progress = scene.gathering else return

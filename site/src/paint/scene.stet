@@ -19,6 +19,7 @@ pub data Scene {
   flight: F64? = none,
   spread: F64 = 0.0,
   gathering: F64? = none,
+  is_playing: Bool = false,
   is_forecast: Bool = false,
   // The rings that aren't under this cell are dimmed.
   focus: Cell? = none,
@@ -32,7 +33,7 @@ pub fn Scene.dims(self, ring: Ring) -> Bool {
 }
 
 pub fn scene_of(beat: Beat, progress: F64) -> Scene {
-  still = Scene { pond: beat.pond(), thrower: beat.turn.before.thrower() }
+  still = Scene { pond: beat.pond(), thrower: beat.turn.before.thrower(), is_playing: true }
   match beat.stage {
     :skipping => Scene { ..still, throw: beat.turn.throw, flight: progress }
     :spreading => Scene { ..still, spread: eased(progress) }

@@ -1,5 +1,5 @@
 import test_tabs { BrowserTab, css, wait }
-import ../helpers { open_game, painted_row, play, point_at_cell }
+import ../helpers { badge_of, open_game, painted_row, play, point_at_cell }
 import ../rules/deal
 import ../rules/forecast { Swell }
 import ../rules/model
@@ -156,12 +156,30 @@ test "looking ahead paints the rings where they will be, and a throw goes back t
   expect tab.value("Look ahead") == "0" and painted_row(tab, 0) == "g.g.g.g.vLv.v."
 }
 
-test "a leaf's badge is in the color of the wave that's under it" {
-  // One of Violet's rings, round (9, 8), is passing under J.
+test "a leaf has a badge, in its wave's color, only while a turn plays or you look ahead" {
+  set_time_limit(120s)
+
+  // One of Violet's rings is passing under J now, another will on turn 4, and one of Gold's on
+  // turn 5.
   tab = open_game(helpers.gold_about_to_win_b)
   wait(500ms)
-  badge = List.filled_by(12, i => helpers.color_near(tab, 9, 6, across: F64(22 + i), down: 20.0))
-  expect badge.max_by(color => color.r) is some(figure) and figure.b > 200 and figure.g < 180
+  expect badge_of(tab, 9, 6) == "."
+
+  for (ahead, badge) in [("1", "v"), ("2", "g"), ("0", ".")] {
+    tab.type("Look ahead", ahead)
+    wait(1s)
+    expect badge_of(tab, 9, 6) == badge
+  }
+
+  tab.hover(figure(9, 2))
+  wait(1s)
+  expect badge_of(tab, 9, 6) == "g"
+
+  helpers.start_throw(tab, 1, 5)
+  wait(1s)
+  expect badge_of(tab, 9, 6) == "v"
+  wait(5s)
+  expect badge_of(tab, 9, 6) == "."
 }
 
 test "pointing at a figure lights the rings that make it, and dims the rest" {
