@@ -81,13 +81,50 @@ dialog h3 { margin-block: 1rem 0.4rem; color: var(--muted-foreground); font-size
 
 .tools { --gap: 0.25rem }
 
-/* On a phone the tools show just their icons, and keep their words for screen readers. */
-@media (max-width: 600px) {
-  .game { gap: 0.25rem; padding-top: 0.4rem }
+/* On a phone, either way up, all that a turn needs shares one grid on the first screen. */
+@media (max-width: 600px), (max-height: 500px) {
+  .game { gap: 0.3rem 0.4rem; padding: 0.3rem 0.6rem 0.75rem }
   .game > header { flex-wrap: nowrap }
-  .column { gap: 0.4rem }
+  .column, .planner { display: contents }
+  .planner > header { display: none }
+  .panel { grid-column: 1 / -1 }
   .forecast { margin-top: 0.5rem }
-  h1 { font-size: 1.1rem; line-height: 1 }
+  h1 { font-size: 0.9rem; line-height: 1 }
+
+  /* The tools show just their icons, and keep their words for screen readers. */
   .tools { --gap: 0; flex: none }
   .tools .word { position: absolute; clip-path: inset(50%); width: 1px; overflow: hidden }
+}
+
+/* Upright, the plans take the room beside the pond. */
+@media (max-width: 600px) {
+  .game { grid-template-columns: auto minmax(0, 1fr) }
+  .column > *, .leaves { grid-column: 1 / -1 }
+  .leaves { grid-row: 4 }
+  .game:has(.planner) .stage { grid-area: 5 / 1 }
+  .plans { grid-area: 5 / 2 }
+}
+
+/* On its side, the pond has the left of the screen, and all that's pressed has the right. */
+@media (min-width: 601px) and (max-height: 500px) {
+  .game {
+    grid-template:
+      "scores header" 2.75rem
+      "prompt leaves" auto
+      "stage plans" minmax(0, 1fr)
+      "stage promise" auto
+      "stage controls" auto
+      / minmax(0, max(18rem, (100svh - 6.4rem) * 1.73)) minmax(20rem, 1fr);
+    column-gap: 0.75rem;
+  }
+
+  .game > header { grid-area: header; justify-content: end }
+  h1 { position: absolute; clip-path: inset(50%); width: 1px; height: 1px; overflow: hidden }
+  .scores { grid-area: scores }
+  .prompt { grid-area: prompt }
+  .stage { grid-area: stage; min-height: calc(100svh - 6.4rem) }
+  .leaves { grid-area: leaves }
+  .plans { grid-area: plans }
+  .promise { grid-area: promise }
+  .controls { grid-area: controls }
 }

@@ -32,7 +32,7 @@ view Page() {
       <Controls/>
     </div>
     <div class="column">
-      if session.record.mode is not :puzzle(_) { <Planner/> }
+      if session.record.mode is not :puzzle(_) and not session.is_finished { <Planner/> }
       <ForecastPanel/>
       <History/>
     </div>

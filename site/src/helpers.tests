@@ -41,8 +41,13 @@ fn pixel_of(
   across: F64 = 0.0,
   down: F64 = 0.0,
 ) -> (F64, F64) {
-  scale = tab.bounding_box(css("canvas")).width / 1020.0
-  ((F64(120 + 60 * column) + across) * scale, (F64(54 + 60 * row) + down) * scale)
+  pond = tab.bounding_box(css("canvas"))
+  scale = max(pond.width, pond.height) / 1020.0
+  (x, y) = (F64(120 + 60 * column) * scale, F64(54 + 60 * row) * scale)
+
+  // On an upright pond, `across` and `down` are still as the reader sees them.
+  (left, top) = if pond.height > pond.width { (y, pond.height - x) } else { (x, y) }
+  (left + across * scale, top + down * scale)
 }
 
 pub fn point_at_cell(tab: BrowserTab, column: Int, row: Int) {
@@ -116,5 +121,9 @@ pub fn promised(tab: BrowserTab) -> Text { tab.texts(css(".promise")).join("") }
 pub fn badge_of(tab: BrowserTab, column: Int, row: Int) -> Str {
   strip = List.filled_by(12, i => color_near(tab, column, row, across: F64(22 + i), down: 20.0))
   if strip.any(color => color.b > 200 and color.g < 180) { return "v" }
-  if strip.any(color => color.r > 200 and 150 < color.g < 210 and color.b < 110) { "g" } else { "." }
+  if strip.any(color => color.r > 200 and 150 < color.g < 210 and color.b < 110) {
+    "g"
+  } else {
+    "."
+  }
 }

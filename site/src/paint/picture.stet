@@ -38,7 +38,9 @@ fn paint_ripples(brush: Brush, scene: Scene) {
 
   if scene.focus is not none { return }
   paint_waves(brush, scene, scene.pond.rings, 1.0 - scene.spread)
-  if scene.spread > 0.0 { paint_waves(brush, scene, widened(scene.pond.rings), scene.spread) }
+  if scene.spread > 0.0 {
+    paint_waves(brush, scene, widened(scene.pond.rings), scene.spread)
+  }
 }
 
 fn paint_lines(brush: Brush, scene: Scene) {
@@ -52,11 +54,10 @@ fn paint_lines(brush: Brush, scene: Scene) {
 }
 
 fn paint_leaves(brush: Brush, scene: Scene) {
+  if scene.pick is some(pick) { paint_pick(brush, pick.cell) }
   for meeting in scene.meetings {
     if meeting.turn >= scene.pond.turn { paint_meeting(brush, meeting) }
   }
-
-  if scene.pick is some(pick) { paint_pick(brush, pick.cell) }
 
   // Halfway through a step, the old wave has gone from under a leaf and the new one begins.
   rings = if scene.spread < 0.5 { scene.pond.rings } else { widened(scene.pond.rings) }
@@ -69,7 +70,9 @@ fn paint_leaves(brush: Brush, scene: Scene) {
     is_due = scene.meetings.any(
       meeting => meeting.leaf.cell == leaf.cell and meeting.turn == scene.pond.turn
     )
-    if leaf.is_afloat() or is_due { paint_floating(brush, leaf, wave(rings, leaf.cell), swell, has_badges) }
+    if leaf.is_afloat() or is_due {
+      paint_floating(brush, leaf, wave(rings, leaf.cell), swell, has_badges)
+    }
   }
 
   progress = scene.gathering else return

@@ -15,8 +15,9 @@ pub fn Ring.is_under(self, cell: Cell) -> Bool { distance(@center, cell) == @rad
 // Whether the ring crosses a cell on some turn after this one, before it fades.
 pub fn Ring.reaches_after(self, turn: Int, cell: Cell) -> Bool {
   // A ring has radius 1 at the end of the turn on which it was thrown.
-  claim result
-    == any radius in 1..=6 { distance(@center, cell) == radius and @turn + radius - 1 > turn }
+  claim result == any radius in 1..=6 {
+    distance(@center, cell) == radius and @turn + radius - 1 > turn
+  }
 
   reach = distance(@center, cell)
   1 <= reach <= ring_life and @turn + reach - 1 > turn

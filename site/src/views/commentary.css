@@ -28,8 +28,11 @@
 .history li:nth-child(-n + 2) { color: var(--foreground) }
 .history strong { flex: none; width: 1.6rem; color: var(--side) }
 
+@media (max-width: 600px), (max-height: 500px) {
+  .prompt, .promise { min-height: 2lh; font-size: 0.85rem; line-height: 1.15 }
+  .promise { font-size: 0.8rem }
+}
+
 @media (max-width: 600px) {
-  .prompt, .promise { font-size: 0.85rem; line-height: 1.15 }
   .prompt { min-height: 3lh }
-  .promise { min-height: 2lh }
 }

@@ -39,7 +39,11 @@ svg {
   stroke-linecap: round;
 }
 
-@media (max-width: 600px) {
+@media (max-width: 600px), (max-height: 500px) {
   .controls { gap: 0.4rem }
   legend { position: absolute; clip-path: inset(50%) }
+}
+
+@media (max-height: 500px) {
+  button { height: 2.3rem }
 }

@@ -16,3 +16,19 @@ h3 { grid-column: 1 / -1; color: var(--side); font: 600 0.85rem / 1.2 var(--font
 .group button { height: auto; min-height: 2.4rem; font-size: 0.85rem; line-height: 1.15 }
 .plan { flex-direction: column; gap: 0 }
 .plan small { color: var(--muted-foreground); font-size: 0.75rem; font-weight: 400; line-height: inherit }
+
+/* On a phone the list has a set space, and scrolls in it, so that the pond stays in view. */
+@media (max-width: 600px), (max-height: 500px) {
+  .plans {
+    align-self: stretch;
+    contain: size;
+    padding: 0.35rem 0.35rem 1.25rem;
+    overflow-y: auto;
+    overscroll-behavior: contain;
+    mask-image: linear-gradient(to top, transparent, black 1.5rem);
+    border-radius: 12px;
+    background: var(--card);
+  }
+
+  p { font-size: 0.75rem }
+}

@@ -1,3 +1,4 @@
+import json
 import test_tabs { BrowserTab, css, open_tab, wait }
 import ../helpers { open_after, open_game, picked, play, pressed, promised, saved_game }
 
@@ -175,4 +176,87 @@ test "a puzzle has no picking, even in a tab that had a pick" {
   tab.click("Pick K3")
   tab.store(:local, "game", saved_game(:puzzle(:cancel), []))
   expect tab.has_text(css(".prompt"), "Calm the water") and tab.count(css(".planner")) == 0
+}
+
+fn open_on_phone(saved: Str, width: Int, height: Int) -> BrowserTab {
+  tab = test_tabs.open_blank_tab()
+  tab.add_touch_screen()
+  tab.resize(width, height, pixel_ratio: 3.0)
+  tab.store(:local, "game", saved)
+  tab.visit("/")
+  tab.set_frame_rate(2)
+  tab
+}
+
+// The page is at its top, and all that a turn needs is on the screen, with none over another.
+fn expect_in_view(tab: BrowserTab, width: Int, height: Int) {
+  parts = ".scores, .tools, .prompt, canvas, .promise, .controls button, .leaves button, .plans"
+  boxes = tab.bounding_boxes(css(parts))
+  expect boxes.size >= 18 and not tab.overflows_horizontally(css("html"))
+  for i, box in boxes {
+    expect box.x >= 0.0 and box.x + box.width <= F64(width)
+    expect box.y >= 0.0 and box.y + box.height <= F64(height)
+    expect boxes[..i].all(other => not other.overlaps(box))
+  }
+}
+
+// Unlike `tap`, this doesn't scroll to its target, and it hits whatever is on top there.
+fn touch(tab: BrowserTab, target: Str) {
+  box = tab.bounding_box(target)
+  tab.finger_down(css("html"), box.x + box.width / 2.0, box.y + box.height / 2.0)
+  tab.finger_up()
+}
+
+test "on a phone, either way up, a leaf is picked and saved with the whole pond in view" {
+  set_time_limit(120s)
+  (width, height) = each((844, 390), (390, 760))
+  tab = open_on_phone(helpers.gold_about_to_win_b, width, height)
+  pond = tab.bounding_box(css("canvas"))
+  expect_in_view(tab, width, height)
+
+  // J has one of Violet's rings under it.
+  wait(500ms)
+  expect helpers.badge_of(tab, 9, 6) == "."
+
+  touch(tab, "Pick B3")
+  touch(tab, plan("2/4 gain 6"))
+  expect promised(tab) == "Saves B3. Takes K3 on turn 7."
+  expect_in_view(tab, width, height)
+  expect tab.bounding_box(css("canvas")) == pond
+
+  touch(tab, "Throw")
+  wait(500ms)
+  expect helpers.badge_of(tab, 9, 6) == "v"
+  wait(5s)
+  expect tab.is_visible("Turn 5") and tab.is_enabled("Pick B3")
+}
+
+test "on a phone, the last plan is reached by swiping the list, and the pond stays put" {
+  set_time_limit(120s)
+  (width, height) = each((844, 390), (390, 760))
+  tab = open_on_phone(helpers.gold_about_to_win_b, width, height)
+  touch(tab, "Pick B3")
+  for _ in 0..3 {
+    tab.finger_down(css(".plans"), 50.0, 130.0)
+    tab.finger_move(css(".plans"), 50.0, 10.0)
+    tab.finger_up()
+  }
+
+  touch(tab, plan("4/4 then 7/5 turn 9, gain 9"))
+  expect pressed(tab) == ["4", "4"]
+  expect_in_view(tab, width, height)
+}
+
+test "on a phone, a long prompt or a long sentence leaves everything in view" {
+  set_time_limit(120s)
+  (width, height) = each((844, 390), (390, 760))
+  (saved, longest) = each(
+    (json.encode(helpers.friends_after("3/5 7/5 7/4 5/5 3/4 5/4")), ".prompt"),
+    (json.encode(helpers.friends_after("6/4 4/4 4/5 4/5 6/5 9/3 8/4 5/5 8/4")), ".promise"),
+    (saved_game(:puzzle(:meet), []), ".prompt"),
+  )
+  tab = open_on_phone(saved, width, height)
+  touch(tab, "Square 5")
+  expect tab.texts(css(longest))[0].size > 100
+  expect_in_view(tab, width, height)
 }

@@ -32,9 +32,9 @@ h2 { font-size: 1.15rem; font-weight: 400 }
 .stone { width: 9px; border-radius: 60% 50% 55% 45%; background: var(--side) }
 .won { display: flex; flex-wrap: wrap; gap: 2px }
 
-@media (max-width: 760px) {
+@media (max-width: 760px), (max-height: 500px) {
   .won { display: none }
-  .score { gap: 0.5rem }
+  .score { gap: 0.5rem; height: 2.4rem }
   .points { width: 2.4rem; font-size: 1.1rem }
   .stone { width: 5px }
 }
