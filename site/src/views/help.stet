@@ -28,6 +28,14 @@ pub view Help(on.close) {
         "arrows. After a tap, they stay until you tap again."
       </li>
       <li>
+        <strong>"Pick a leaf for its plans. "</strong>
+        "Except in a puzzle, press a leaf's name to list the lines that take it for you, or save it "
+        "from the other side. If no one line takes it, two may: one now, and one on your next turn. "
+        "7/4 is square 7, stride 4, and a plan's gain is what it adds to your final lead. Plans "
+        "suppose that the other side throws nothing more. Choosing one aims its first line, and "
+        "doesn't throw it."
+      </li>
+      <li>
         <strong>"Most points wins. "</strong>
         "You have ten stones each, and meetings that are due after the last one still count."
       </li>

@@ -178,6 +178,12 @@ test "a puzzle has no picking, even in a tab that had a pick" {
   expect tab.has_text(css(".prompt"), "Calm the water") and tab.count(css(".planner")) == 0
 }
 
+test "How to play explains plans" {
+  tab = open_after("")
+  tab.click("How to play")
+  expect tab.has_text(test_tabs.role(:dialog), "a plan's gain is what it adds to your final lead")
+}
+
 fn open_on_phone(saved: Str, width: Int, height: Int) -> BrowserTab {
   tab = test_tabs.open_blank_tab()
   tab.add_touch_screen()
