@@ -1,4 +1,6 @@
 // What one more stone would do to each leaf, if nobody threw after it.
+import ./endings
+import ./forecast { forecast, forecast_comes_true }
 import ./game { Game }
 import ./pond { Capture, Leaf, Pond }
 import ./rings { ring_life }
@@ -6,9 +8,22 @@ import ./stones { Side, Throw, all_throws }
 
 pub type Effect = takes(turn: Int) | saves | delays(turn: Int)
 
-// The pond once its rings have done all that they will. Its captures are the forecast's, by
-// `forecast_comes_true`, and moving the water is the cheaper way to find them.
+// The pond once its rings have done all that they will. That's cheaper to find than a forecast.
 pub fn settled(pond: Pond) -> Pond { pond.after(ring_life) }
+
+// Its captures are just the forecast's, and no more waiting would change them.
+pub proof fn settled_for_good(pond: Pond, index: Int, turns: Int) {
+  require 0 <= index < pond.leaves.size and turns >= 6
+  claim settled(pond).leaves[index].capture == forecast(pond)[index].capture
+  claim settled(pond).leaves[index] == pond.after(turns).leaves[index]
+
+  forecast_comes_true(pond, index, 1)
+  if turns > 6 {
+    settled_for_good(pond, index, turns - 1)
+    endings.turns_pass(pond, turns)
+    prove pond.after(turns).rings.is_empty()
+  }
+}
 
 // What a side has done to a leaf, given who was to get it before and who is to get it after.
 pub fn effect_of(side: Side, before: Capture?, after: Capture?) -> Effect? {

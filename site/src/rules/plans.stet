@@ -2,7 +2,7 @@
 // named by its place in the pond's list.
 import ./effects { effect_of, settled }
 import ./game { Game }
-import ./pond { Pond }
+import ./pond { Capture, Pond }
 import ./stones { Side, Throw, all_throws }
 
 // `turn` is when the leaf is taken, and is none for a save.
@@ -34,15 +34,50 @@ fn plan_of(first: Throw, second: Throw?, side: Side, leaf: Int, idle: Pond, endi
   Plan { first, second, turn, gain: lead(ending, side) - lead(idle, side) }
 }
 
+fn ranked(plans: [Plan]) -> List<Plan> {
+  proved require plans.all_distinct(plan => plan.first)
+  claim is_permutation(result, plans) and is_ranked(result)
+
+  plans.sorted_by(plan => plan.rank())
+}
+
 fn one_stone_plans(game: Game, side: Side, leaf: Int) -> List<Plan> {
+  require 0 <= leaf < game.pond.leaves.size
+  claim every plan in result { plan.second is none and comes_true(game, side, leaf, plan) }
+  claim every line: Throw {
+    result.any(plan => plan.first == line and plan.turn is not none)
+      == takes(game, side, leaf, line, none)
+  }
+
+  claim every line: Throw {
+    result.any(plan => plan.first == line and plan.turn is none) == saves(game, side, leaf, line)
+  }
+
+  claim result.all_distinct(plan => plan.first)
+
   idle = settled(game.pond)
-  all_throws()
-    .filter_map(line => plan_of(line, none, side, leaf, idle, settled(game.splashed(line))))
-    .sorted_by(plan => plan.rank())
+  found =
+    all_throws().map(line => plan_of(line, none, side, leaf, idle, settled(game.splashed(line))))
+  proof firsts_differ(found, all_throws())
+  found.filter_map(plan => plan)
 }
 
 // The best way to take the leaf with a second stone, once the other side has let its turn go by.
 fn best_after(game: Game, side: Side, leaf: Int, first: Throw) -> Plan? {
+  require 0 <= leaf < game.pond.leaves.size
+  claim if result is some(plan) {
+    plan.first == first
+      and plan.second is not none
+      and plan.turn is not none
+      and comes_true(game, side, leaf, plan)
+  }
+
+  claim every second: Throw {
+    if takes(game, side, leaf, first, second) {
+      result is some(plan) and is_as_good_as(game, side, leaf, plan, second)
+    }
+  }
+
   (idle, next) = (settled(game.pond), game.played(first).played(none))
   all_throws()
     .filter_map(second => plan_of(first, second, side, leaf, idle, settled(next.splashed(second))))
@@ -51,21 +86,157 @@ fn best_after(game: Game, side: Side, leaf: Int, first: Throw) -> Plan? {
 }
 
 fn two_stone_plans(game: Game, side: Side, leaf: Int) -> List<Plan> {
-  all_throws()
-    .filter_map(first => best_after(game, side, leaf, first))
-    .sorted_by(plan => plan.rank())
+  require 0 <= leaf < game.pond.leaves.size
+  claim every plan in result {
+    plan.second is not none and plan.turn is not none and comes_true(game, side, leaf, plan)
+  }
+
+  claim every first: Throw {
+    every second: Throw {
+      if takes(game, side, leaf, first, second) {
+        any plan in result {
+          plan.first == first and is_as_good_as(game, side, leaf, plan, second)
+        }
+      }
+    }
+  }
+
+  claim result.all_distinct(plan => plan.first)
+
+  found = all_throws().map(first => best_after(game, side, leaf, first))
+  proof firsts_differ(found, all_throws())
+  found.filter_map(plan => plan)
 }
 
 pub fn plans_for(game: Game, side: Side, leaf: Int) -> Plans {
+  require 0 <= leaf < game.pond.leaves.size
+
+  spec was = fate(game.pond.after(6), leaf)
+  claim result.due == (if was?.side == side { was?.turn } else { none })
+
+  // Every plan comes true, and is in the right group.
+  claim every plan in result.takes {
+    comes_true(game, side, leaf, plan) and plan.second is none and plan.turn is not none
+  }
+
+  claim every plan in result.saves {
+    comes_true(game, side, leaf, plan) and plan.second is none and plan.turn is none
+  }
+
+  claim every plan in result.two_stone {
+    comes_true(game, side, leaf, plan) and plan.second is not none and plan.turn is not none
+  }
+
+  // A line is listed just when it takes the leaf, or saves it.
+  claim every line: Throw {
+    result.takes.any(plan => plan.first == line) == takes(game, side, leaf, line, none)
+  }
+
+  claim every line: Throw {
+    result.saves.any(plan => plan.first == line) == saves(game, side, leaf, line)
+  }
+
+  // Two stones are offered just when they're needed and in hand, and no second line is better.
+  spec wants_two = result.takes.is_empty() and result.due is none and game.stones_left(side) >= 2
+  claim wants_two or result.two_stone.is_empty()
+  claim every first: Throw {
+    every second: Throw {
+      if wants_two and takes(game, side, leaf, first, second) {
+        any plan in result.two_stone {
+          plan.first == first and is_as_good_as(game, side, leaf, plan, second)
+        }
+      }
+    }
+  }
+
+  claim is_ranked(result.takes) and is_ranked(result.saves) and is_ranked(result.two_stone)
+
   capture = settled(game.pond).leaves[leaf].capture
   due = if capture?.side == side { capture?.turn } else { none }
   singles = one_stone_plans(game, side, leaf)
-  takes = singles.filter(plan => plan.turn is not none)
+  takes = ranked(singles.filter(plan => plan.turn is not none))
   needs_two = takes.is_empty() and due is none and game.stones_left(side) >= 2
   Plans {
     due,
     takes,
-    saves: singles.filter(plan => plan.turn is none),
-    two_stone: if needs_two { two_stone_plans(game, side, leaf) } else { [] },
+    saves: ranked(singles.filter(plan => plan.turn is none)),
+    two_stone: if needs_two { ranked(two_stone_plans(game, side, leaf)) } else { [] },
+  }
+}
+
+// The pond in the end, if these lines are thrown and nobody else throws.
+spec fn outcome(game: Game, first: Throw, second: Throw?) -> Pond {
+  if second is none {
+    game.splashed(first).after(6)
+  } else {
+    game.played(first).played(none).splashed(second).after(6)
+  }
+}
+
+spec fn fate(pond: Pond, leaf: Int) -> Capture? { pond.leaves.get(leaf)?.capture }
+
+spec fn gain_of(game: Game, side: Side, first: Throw, second: Throw?) -> Int {
+  (end, idle) = (outcome(game, first, second), game.pond.after(6))
+  (end.score(side) - end.score(side.other())) - (idle.score(side) - idle.score(side.other()))
+}
+
+spec fn takes(game: Game, side: Side, leaf: Int, first: Throw, second: Throw?) -> Bool {
+  was = fate(game.pond.after(6), leaf)
+  fate(outcome(game, first, second), leaf) is some(now)
+    and now.side == side
+    and not (was is some(due) and due.side == side and due.turn <= now.turn)
+}
+
+spec fn saves(game: Game, side: Side, leaf: Int, line: Throw) -> Bool {
+  fate(game.pond.after(6), leaf)?.side == side.other()
+    and fate(outcome(game, line, none), leaf) is none
+}
+
+// The leaf is taken on the plan's turn, or is left afloat if it has none, for the plan's gain.
+spec fn comes_true(game: Game, side: Side, leaf: Int, plan: Plan) -> Bool {
+  capture = fate(outcome(game, plan.first, plan.second), leaf)
+  capture?.turn == plan.turn
+    and capture?.side != side.other()
+    and plan.gain == gain_of(game, side, plan.first, plan.second)
+}
+
+// Whether a plan's own second line is at least as good as this one.
+spec fn is_as_good_as(game: Game, side: Side, leaf: Int, plan: Plan, second: Throw) -> Bool {
+  gain = gain_of(game, side, plan.first, second)
+  plan.second is some(own)
+    and plan.turn is some(turn)
+    and fate(outcome(game, plan.first, second), leaf) is some(other)
+    and (-plan.gain, turn, own.row, own.stride) <= (-gain, other.turn, second.row, second.stride)
+}
+
+// Best first, and with no first line twice.
+spec fn is_ranked(group: [Plan]) -> Bool {
+  group.all_distinct(plan => plan.first) and every i in 1..group.size {
+    (a, b) = (group[i - 1], group[i])
+    (-a.gain, a.turn else 0, a.first.row, a.first.stride)
+      <= (-b.gain, b.turn else 0, b.first.row, b.first.stride)
+  }
+}
+
+// Where the sides take turns, as in a duel, a two-stone plan never counts on a stone that's the
+// other side's, or that its player doesn't have.
+pub proof fn second_stone_is_yours(game: Game, side: Side, first: Throw) {
+  require every i, thrower in game.order { (thrower == :gold) == (i % 2 == 0) }
+  require game.thrower() == side and game.stones_left(side) >= 2
+
+  spec next = game.played(first).played(none)
+  claim next.is_over() or next.thrower() == side
+}
+
+proof fn firsts_differ(found: [Plan?], lines: [Throw]) {
+  require found.size == lines.size and lines.all_distinct(line => line)
+  require every i, maybe in found {
+    if maybe is some(plan) { plan.first == lines[i] }
+  }
+
+  claim found.filter_map(plan => plan).all_distinct(plan => plan.first)
+
+  if found.size > 0 {
+    firsts_differ(found[..found.size - 1], lines[..found.size - 1])
   }
 }

@@ -125,6 +125,8 @@ pub fn Pond.advanced(self) -> Pond {
 
 // The pond after some turns in which nobody throws.
 pub fn Pond.after(self, turns: Int) -> Pond {
+  claim result.leaves.size == @leaves.size
+
   if turns <= 0 { copy self } else { @after(turns - 1).advanced() }
 }
 
