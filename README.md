@@ -43,7 +43,8 @@ A new game replaces the old one for good, and there's no Redo. The menu warns of
 under way. **Learn with a puzzle** doesn't, so it's offered only while the game has no throw.
 
 On a phone, upright or on its side, the whole pond, the controls, the sentence and the leaves to pick
-are on the screen together. The plans are beside the pond, and scroll by themselves.
+are on the screen together. The plans are beside the pond, and scroll by themselves. On its side, the
+page's title gives way to them.
 
 ## Plans
 
@@ -133,6 +134,21 @@ always does.
   the stone before that, the Heron makes sure of as good a margin as any line could.
 - Outside a puzzle, Hint gives the line that the Heron would choose, whoever the rival is.
 
+**Plans**
+
+- Every plan comes true. If its lines are thrown and nobody else throws, the leaf is taken on the turn
+  shown, or stays afloat for a save, and the final lead grows by the gain shown. Those captures are the
+  forecast's, and no more waiting would change them.
+- A line is listed as a take, or as a save, exactly when it's one. The list has the turn on which the
+  leaf is already due to you just when it is.
+- Two-stone plans are listed only when no line takes the leaf, it isn't due to you, and you have two
+  stones. Then every first line that can lead to a take is there, with its best second. Where the sides
+  take turns, the second stone is one of yours, on your next turn.
+- Each group is in the order given above, and has no first line twice.
+- The leaves that this stone can't stop are exactly those that the other side gets after all 27 lines.
+- The sentence is made from just the leaves that the line takes, saves or delays, with their turns, in
+  order of their names.
+
 ## What's only tested
 
 The proofs stop at the values in site/src/rules. No proof covers what the page passes to them, the
@@ -147,13 +163,18 @@ browser's storage, or what's drawn.
 - A puzzle's hints. They're compared with a plain search in every position that a puzzle can reach,
   and the longest searches are timed on the built site.
 - That the Heron's line is a helpful hint.
+- That picking a leaf or choosing a plan never changes the game, and what ends a pick.
+- The words of the list, the sentence and the prompt, which rings a pick dims, and when badges show.
+- How soon a list appears, which is timed on the built site with the most rings that a duel can have.
+- That a turn fits on a phone, which is measured at 844 by 390 and at 390 by 760.
 - Everything on the screen: the painted waves and leaves, the commentary, the mouse, touch and keys,
   saving, and two tabs on one game. The forecast's table is read back whole with a leaf won, with a
   line chosen, and after that line is thrown. Games are played to a win for each side, and to a draw,
   and each kind of card has its colors read back.
 
 Tests also back up the proofs. They compare each turn and forecast of whole duels with a plain model
-of the rules, and each rival's answers to meetings with what comes of moving the water.
+of the rules, and each rival's answers to meetings with what comes of moving the water. The model also
+makes every leaf's plans, on each turn of three duels.
 
 No test checks how the animation looks or what the sounds are like. A saved game's rows and strides
 are checked at run time, as it's read, and one that can't be read gives a fresh duel.
@@ -168,4 +189,7 @@ The page uses Stet's look, data table, dialogs, shortcuts, tooltips, toasts and 
 extra/undo, because the saved list of throws is already a history, and one that outlasts a reload.
 The forecast moves its focus with widgets/list_keys, and not with the data table's grid, which is a
 spreadsheet's cursor, for selecting, editing and pasting in one long scrolling list. A tapped figure's
-count is in widgets/floating, because a press or a scroll hides a tooltip.
+count is in widgets/floating, because a press or a scroll hides a tooltip. The leaves to pick are plain
+buttons, since widgets/tabs always has one selected, and a menu would open over the pond. The plans are
+buttons too, and not a data table, since they have one order and no columns, and have to wrap to fit
+beside the pond.

@@ -21,6 +21,8 @@ pub proof fn settled_for_good(pond: Pond, index: Int, turns: Int) {
   if turns > 6 {
     settled_for_good(pond, index, turns - 1)
     endings.turns_pass(pond, turns)
+
+    // Every ring has faded by now.
     prove pond.after(turns).rings.is_empty()
   }
 }
