@@ -52,7 +52,7 @@ On a person's turn, except in a puzzle, you can **pick** a floating leaf by its 
 it, and dims the rings that won't reach it. Those include a ring that's under it now, and the same
 rings stay dim as the slider moves. A figure that you look at has the rings to itself, as ever. The
 pick ends when you pick that leaf again, at Escape, which also clears the line, and at any change to
-the game, in any tab.
+the game, in any tab. While a figure's tooltip shows, the first Escape only closes that.
 
 Plans suppose that the other side throws nothing more. A line *takes* a leaf if the forecast then gives
 it to you, and before didn't, or gave it later. It *saves* one that was due to the other side, and is

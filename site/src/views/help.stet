@@ -29,8 +29,8 @@ pub view Help(on.close) {
       </li>
       <li>
         <strong>"Pick a leaf for its plans. "</strong>
-        "Except in a puzzle, press a leaf's name to list the lines that take it for you, or save it "
-        "from the other side. If no one line takes it, two may: one now, and one on your next turn. "
+        "Except in a puzzle, each leaf has a button, which lists the lines that take it for you or "
+        "save it from the other side. If no line takes it, two may: one now, and one on your next turn. "
         "7/4 is square 7, stride 4, and a plan's gain is what it adds to your final lead. Plans "
         "suppose that the other side throws nothing more. Choosing one aims its first line, and "
         "doesn't throw it."
