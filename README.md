@@ -43,8 +43,8 @@ A new game replaces the old one for good, and there's no Redo. The menu warns of
 under way. **Learn with a puzzle** doesn't, so it's offered only while the game has no throw.
 
 On a phone, upright or on its side, the whole pond, the controls, the sentence and the leaves to pick
-are on the screen together. The plans are beside the pond, and scroll by themselves. On its side, the
-page's title gives way to them.
+are on the screen together, upright down to 390 by 700. The plans are beside the pond, and scroll by
+themselves, under any reminder, which stays put. On its side, the page's title gives way to them.
 
 ## Plans
 
@@ -71,6 +71,26 @@ and says when the leaf is already due to you, and when there's no plan.
 
 Choosing a plan chooses its first line, and the pick and the list stay. Neither picking nor choosing
 ever changes the game.
+
+### Reminders
+
+When you throw the first line of one of the picked leaf's two-stone plans, the page remembers that
+plan, however you chose the line, and whether or not the plan was among the five shown. On your next
+turn its second line is at the top of the plans, under a heading such as "Finish B3". Choosing it
+chooses that line, and nothing is chosen or picked for you.
+
+It's a plan like any other, so it has to come true, and the other side has thrown since it was made.
+Its turn and gain are those of the pond as it is now, and leave out what the first line has already
+gained. If the line no longer takes the leaf, even if it would save it, it isn't offered, and a
+sentence in its place names the leaf and the line, and says that the plan is off.
+
+A reminder stays while you pick leaves, try lines, look ahead or press Escape. It goes when you throw,
+and that throw may start a new one. In a game for two, each side has its own. Undo, a new game, a
+reload or a change to the game from another tab drops both. It isn't saved, and no other tab shows it.
+
+- A reminder shows only to the side that threw the plan's first line, only on that side's next turn,
+  and only in that same game.
+- Showing or choosing a reminder never changes the game.
 
 ## The rules
 
