@@ -186,7 +186,7 @@ browser's storage, or what's drawn.
 - That picking a leaf or choosing a plan never changes the game, and what ends a pick.
 - The words of the list, the sentence and the prompt, which rings a pick dims, and when badges show.
 - How soon a list appears, which is timed on the built site with the most rings that a duel can have.
-- That a turn fits on a phone, which is measured at 844 by 390 and at 390 by 760.
+- That a turn fits on a phone, which is measured at 844 by 390, at 390 by 760 and at 390 by 700.
 - Everything on the screen: the painted waves and leaves, the commentary, the mouse, touch and keys,
   saving, and two tabs on one game. The forecast's table is read back whole with a leaf won, with a
   line chosen, and after that line is thrown. Games are played to a win for each side, and to a draw,

@@ -12,13 +12,13 @@ canvas {
 
 @media (max-width: 600px) {
   canvas {
-    width: clamp(15rem, (100svh - 18.7rem) * 588 / 1020, 100%);
+    width: clamp(12rem, (100svh - 18.7rem) * 588 / 1020, 100%);
     aspect-ratio: 588 / 1020;
     margin-inline: auto;
   }
 
   /* It leaves a row for the leaves to pick, and a column for their plans. */
   :global(.game:has(.planner)) canvas {
-    width: min(max(15rem, (100svh - 21.4rem) * 588 / 1020), 100vw - 8.6rem);
+    width: min(max(12rem, (100svh - 21.4rem) * 588 / 1020), 100vw - 8.6rem);
   }
 }

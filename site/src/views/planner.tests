@@ -215,7 +215,7 @@ fn touch(tab: BrowserTab, target: Str) {
 
 test "on a phone, either way up, a leaf is picked and saved with the whole pond in view" {
   set_time_limit(120s)
-  (width, height) = each((844, 390), (390, 760))
+  (width, height) = each((844, 390), (390, 760), (390, 700))
   tab = open_on_phone(helpers.gold_about_to_win_b, width, height)
   pond = tab.bounding_box(css("canvas"))
   expect_in_view(tab, width, height)
@@ -239,7 +239,7 @@ test "on a phone, either way up, a leaf is picked and saved with the whole pond 
 
 test "on a phone, the last plan is reached by swiping the list, and the pond stays put" {
   set_time_limit(120s)
-  (width, height) = each((844, 390), (390, 760))
+  (width, height) = each((844, 390), (390, 760), (390, 700))
   tab = open_on_phone(helpers.gold_about_to_win_b, width, height)
   touch(tab, "Pick B3")
   for _ in 0..3 {
@@ -255,7 +255,7 @@ test "on a phone, the last plan is reached by swiping the list, and the pond sta
 
 test "on a phone, a long prompt or a long sentence leaves everything in view" {
   set_time_limit(120s)
-  (width, height) = each((844, 390), (390, 760))
+  (width, height) = each((844, 390), (390, 760), (390, 700))
   (saved, longest) = each(
     (json.encode(helpers.friends_after("3/5 7/5 7/4 5/5 3/4 5/4")), ".prompt"),
     (json.encode(helpers.friends_after("6/4 4/4 4/5 4/5 6/5 9/3 8/4 5/5 8/4")), ".promise"),
