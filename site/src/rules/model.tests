@@ -101,3 +101,13 @@ pub fn plans(throws: [Throw], leaves: [Leaf], picked: Int) -> Plans {
 
   Plans { due, takes, saves, two_stone }
 }
+
+// What a reminder of this line offers to the side that throws next.
+pub fn finish(throws: [Throw], leaves: [Leaf], picked: Int, line: Throw) -> Plan? {
+  me = if throws.size % 2 == 0 { Side.gold } else { Side.violet }
+  (idle, ending) = (fates(throws, leaves), fates(throws + [line], leaves))
+  now = try ending[picked]
+  if now.side != me { return none }
+  gain = lead_of(me, leaves, ending) - lead_of(me, leaves, idle)
+  Plan { first: line, second: none, turn: now.turn, gain }
+}

@@ -62,6 +62,14 @@ fn one_stone_plans(game: Game, side: Side, leaf: Int) -> List<Plan> {
   found.filter_map(plan => plan)
 }
 
+// This line as a plan of one stone, if it takes the leaf.
+pub fn take_by(game: Game, side: Side, leaf: Int, line: Throw) -> Plan? {
+  require 0 <= leaf < game.pond.leaves.size
+
+  one_stone_plans(game, side, leaf)
+    .first_where(plan => plan.first == line and plan.turn is not none)
+}
+
 // The best way to take the leaf with a second stone, once the other side has let its turn go by.
 fn best_after(game: Game, side: Side, leaf: Int, first: Throw) -> Plan? {
   require 0 <= leaf < game.pond.leaves.size
