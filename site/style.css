@@ -102,7 +102,7 @@ dialog h3 { margin-block: 1rem 0.4rem; color: var(--muted-foreground); font-size
   .column > *, .leaves { grid-column: 1 / -1 }
   .leaves { grid-row: 4 }
   .game:has(.planner) .stage { grid-area: 5 / 1 }
-  .plans { grid-area: 5 / 2 }
+  .offers { grid-area: 5 / 2 }
 }
 
 /* On its side, the pond has the left of the screen, and all that's pressed has the right. */
@@ -124,7 +124,7 @@ dialog h3 { margin-block: 1rem 0.4rem; color: var(--muted-foreground); font-size
   .prompt { grid-area: prompt }
   .stage { grid-area: stage; min-height: calc(100svh - 6.4rem) }
   .leaves { grid-area: leaves }
-  .plans { grid-area: plans }
+  .offers { grid-area: plans }
   .promise { grid-area: promise }
   .controls { grid-area: controls }
 }

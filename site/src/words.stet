@@ -7,6 +7,7 @@ import ./rules/plans { Plan, Plans }
 import ./rules/pond { Leaf }
 import ./rules/puzzles { brief_of }
 import ./rules/record { Record, Turn }
+import ./rules/reminders { Reminder }
 import ./rules/stones { Side, Throw }
 
 pub fn signed(net: Int) -> Text {
@@ -116,6 +117,11 @@ pub fn lines_of(plan: Plan) -> Text {
 pub fn reward_of(plan: Plan) -> Text {
   turn = plan.turn else return "gain {plan.gain}"
   "turn {turn}, gain {plan.gain}"
+}
+
+// What's said in place of a reminder whose plan the other side has spoiled.
+pub fn spoiled(reminder: Reminder) -> Text {
+  "Your plan for {reminder.leaf.label()} is off: {written(reminder.line)} no longer takes it."
 }
 
 fn warning(taker: Str, threats: [Meeting], lost: [Leaf]) -> Text {

@@ -2,6 +2,7 @@
 import storage
 import widgets/toasts
 import ../rules/record { Mode, Record }
+import ../rules/reminders { Reminder, after_throw }
 import ../rules/stones { Side }
 import ./aim
 import ./look_ahead
@@ -43,6 +44,12 @@ pub live is_under_way = @can_undo and not @game.is_over()
 // The side that the person at the screen may throw for now.
 pub live player: Side? = if playback.beat is none { @game.thrower() } else { none }
 
+// These aren't saved, so they're this tab's alone.
+var reminders = List<Reminder>()
+
+pub live reminder: Reminder? =
+  if @player is none { none } else { @reminders.first_where(it => it.is_due(@record)) }
+
 pub live can_undo = @record.undone() is not none
 pub live can_throw = @player is not none and aim.chosen is not none
 
@@ -70,7 +77,11 @@ pub fn throw_stone() {
   throw = aim.chosen else return
   if not @can_throw or catch_up() { return }
   played = @turns.size
+  kept = after_throw(@reminders, @record, pick.leaf, throw)
   replace_record(@record.with_throw(throw))
+
+  // A throw in this tab is the only change to the game that a reminder outlasts.
+  @reminders = kept
   playback.show(@turns[played..])
   if @record.is_won() { note_win(@record.mode) }
 }
@@ -109,5 +120,6 @@ fn settle() {
   aim.clear()
   look_ahead.clear()
   pick.clear()
+  @reminders = []
   playback.stop()
 }

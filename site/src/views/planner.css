@@ -7,6 +7,7 @@ button[aria-pressed="true"] { box-shadow: inset 0 0 0 2px var(--side) }
 .leaves button[aria-pressed="true"] { background: var(--side) }
 .leaves button[aria-pressed="true"] :global(.leaf) { background: none }
 
+.offers { display: flex; flex-direction: column; gap: 0.3rem }
 .plans { display: grid; align-content: start; gap: 0.4rem }
 p { color: var(--muted-foreground); font-size: 0.8rem; line-height: 1.25 }
 
@@ -17,11 +18,26 @@ h3 { grid-column: 1 / -1; color: var(--side); font: 600 0.85rem / 1.2 var(--font
 .plan { flex-direction: column; gap: 0 }
 .plan small { color: var(--muted-foreground); font-size: 0.75rem; font-weight: 400; line-height: inherit }
 
+.reminder {
+  padding: 0.25rem 0.35rem;
+  border: 1px solid color-mix(in srgb, var(--side) 45%, transparent);
+  border-radius: 12px;
+  background: var(--card);
+}
+
+/* The heading is beside the line wherever there's room for both. */
+.reminder .group { display: flex; flex-wrap: wrap; align-items: center }
+.reminder h3 { flex: 1 0 5rem }
+.reminder .plan { flex: 2 0 6rem }
+.reminder p { color: var(--foreground) }
+
 /* On a phone the list has a set space, and scrolls in it, so that the pond stays in view. */
 @media (max-width: 600px), (max-height: 500px) {
+  .offers { align-self: stretch; contain: size }
+
   .plans {
-    align-self: stretch;
-    contain: size;
+    flex: 1;
+    min-height: 0;
     padding: 0.35rem 0.35rem 1.25rem;
     overflow-y: auto;
     overscroll-behavior: contain;

@@ -1,6 +1,7 @@
-// The leaves to pick from, and the plans for the one that's picked.
+// The leaves to pick from, any reminder, and the plans for the leaf that's picked.
 import ../rules/plans { Plan, plans_for }
 import ../rules/pond { Leaf }
+import ../rules/reminders { Reminder }
 import ../rules/stones { Side }
 import ../state/aim
 import ../state/pick
@@ -25,12 +26,27 @@ pub view Planner() {
         </button>
       }
     </div>
-    if (session.player, pick.leaf) is (some(side), some(leaf)) {
-      <PlanList key={leaf.name} side={side} leaf={leaf}/>
-    } else {
-      <div class="plans"><p>"Pick a leaf to see the plans that take it or save it."</p></div>
-    }
+    <div class="offers">
+      if session.reminder is some(reminder) { <Finish reminder={reminder}/> }
+      if (session.player, pick.leaf) is (some(side), some(leaf)) {
+        <PlanList key={leaf.name} side={side} leaf={leaf}/>
+      } else {
+        <div class="plans"><p>"Pick a leaf to see the plans that take it or save it."</p></div>
+      }
+    </div>
   </section>
+}
+
+view Finish(reminder: Reminder) {
+  live rest = reminder.plan(session.game)
+
+  <div class="reminder">
+    if @rest is some(plan) {
+      <Group title="Finish {reminder.leaf.label()}" plans={[plan]}/>
+    } else {
+      <p>{words.spoiled(reminder)}</p>
+    }
+  </div>
 }
 
 view PlanList(side: Side, leaf: Leaf) {
