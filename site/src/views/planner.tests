@@ -196,7 +196,7 @@ fn open_on_phone(saved: Str, width: Int, height: Int) -> BrowserTab {
 
 // The page is at its top, and all that a turn needs is on the screen, with none over another.
 fn expect_in_view(tab: BrowserTab, width: Int, height: Int) {
-  parts = ".scores, .tools, .prompt, canvas, .promise, .controls button, .leaves button, .plans"
+  parts = ".scores, .tools, .prompt, canvas, .promise, .controls button, .leaves button, .reminder, .plans"
   boxes = tab.bounding_boxes(css(parts))
   expect boxes.size >= 18 and not tab.overflows_horizontally(css("html"))
   for i, box in boxes {
@@ -265,4 +265,45 @@ test "on a phone, a long prompt or a long sentence leaves everything in view" {
   touch(tab, "Square 5")
   expect tab.texts(css(longest))[0].size > 100
   expect_in_view(tab, width, height)
+}
+
+// Plays the first line of 7/4 then 3/3, and Violet's 9/3, by touch alone.
+fn begin_plan_by_touch(tab: BrowserTab) {
+  for target in ["Pick B3", plan("7/4 then 3/3 turn 4, gain 9"), "Throw"] { touch(tab, target) }
+  wait(5s)
+  for target in ["Square 9", "Stride 3", "Throw"] { touch(tab, target) }
+  wait(5s)
+}
+
+test "on a phone, either way up, a reminder is chosen and thrown with the whole pond in view" {
+  set_time_limit(120s)
+  (width, height) = each((844, 390), (390, 760), (390, 700))
+  tab = open_on_phone(saved_game(:friends, []), width, height)
+  pond = tab.bounding_box(css("canvas"))
+  begin_plan_by_touch(tab)
+  expect tab.is_visible("Turn 3") and tab.is_visible("Finish B3")
+  expect_in_view(tab, width, height)
+
+  touch(tab, plan("3/3 turn 4, gain 9"))
+  expect promised(tab) == "Takes A3 on turn 6. Takes B3 on turn 4. Takes F3 on turn 5."
+  expect_in_view(tab, width, height)
+  expect tab.bounding_box(css("canvas")) == pond
+
+  touch(tab, "Throw")
+  wait(5s)
+  expect tab.is_visible("Turn 4")
+}
+
+test "on a phone, a reminder stays put while the list under it is swiped" {
+  set_time_limit(120s)
+  tab = open_on_phone(saved_game(:friends, []), 844, 390)
+  begin_plan_by_touch(tab)
+  place = tab.bounding_box(css(".reminder"))
+  touch(tab, "Pick B3")
+  top = tab.bounding_box(css(".plans p")).y
+  tab.finger_down(css(".plans"), 50.0, 80.0)
+  tab.finger_move(css(".plans"), 50.0, 10.0)
+  tab.finger_up()
+  expect tab.bounding_box(css(".plans p")).y < top and tab.bounding_box(css(".reminder")) == place
+  expect_in_view(tab, 844, 390)
 }
