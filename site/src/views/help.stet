@@ -36,6 +36,12 @@ pub view Help(on.close) {
         "doesn't throw it."
       </li>
       <li>
+        <strong>"Finish your plan. "</strong>
+        "Throw the first line of a two-stone plan while its leaf is picked, and on your next turn a "
+        "reminder at the top of the plans offers the second. If the other side's stone has spoiled "
+        "the plan, it says so."
+      </li>
+      <li>
         <strong>"Most points wins. "</strong>
         "You have ten stones each, and meetings that are due after the last one still count."
       </li>

@@ -207,3 +207,12 @@ test "a reminder doesn't need anything to be saved" {
   play(tab, 9, 3)
   expect reminder(tab) == finish_b
 }
+
+test "How to play mentions reminders" {
+  tab = open_after("")
+  tab.click("How to play")
+  expect tab.has_text(
+    test_tabs.role(:dialog),
+    "a reminder at the top of the plans offers the second",
+  )
+}
