@@ -65,6 +65,13 @@ fn one_stone_plans(game: Game, side: Side, leaf: Int) -> List<Plan> {
 // This line as a plan of one stone, if it takes the leaf.
 pub fn take_by(game: Game, side: Side, leaf: Int, line: Throw) -> Plan? {
   require 0 <= leaf < game.pond.leaves.size
+  claim (result is not none) == takes(game, side, leaf, line, none)
+  claim if result is some(plan) {
+    plan.first == line
+      and plan.second is none
+      and plan.turn is not none
+      and comes_true(game, side, leaf, plan)
+  }
 
   one_stone_plans(game, side, leaf)
     .first_where(plan => plan.first == line and plan.turn is not none)
@@ -188,7 +195,7 @@ spec fn gain_of(game: Game, side: Side, first: Throw, second: Throw?) -> Int {
   (end.score(side) - end.score(side.other())) - (idle.score(side) - idle.score(side.other()))
 }
 
-spec fn takes(game: Game, side: Side, leaf: Int, first: Throw, second: Throw?) -> Bool {
+pub spec fn takes(game: Game, side: Side, leaf: Int, first: Throw, second: Throw?) -> Bool {
   was = fate(game.pond.after(6), leaf)
   fate(outcome(game, first, second), leaf) is some(now)
     and now.side == side
@@ -201,7 +208,7 @@ spec fn saves(game: Game, side: Side, leaf: Int, line: Throw) -> Bool {
 }
 
 // The leaf is taken on the plan's turn, or is left afloat if it has none, for the plan's gain.
-spec fn comes_true(game: Game, side: Side, leaf: Int, plan: Plan) -> Bool {
+pub spec fn comes_true(game: Game, side: Side, leaf: Int, plan: Plan) -> Bool {
   capture = fate(outcome(game, plan.first, plan.second), leaf)
   capture?.turn == plan.turn
     and capture?.side != side.other()

@@ -47,8 +47,11 @@ pub live player: Side? = if playback.beat is none { @game.thrower() } else { non
 // These aren't saved, so they're this tab's alone.
 var reminders = List<Reminder>()
 
-pub live reminder: Reminder? =
-  if @player is none { none } else { @reminders.first_where(it => it.is_due(@record)) }
+pub live reminder: Reminder? = if @player is none {
+  none
+} else {
+  @reminders.first_where(it => it.is_due(@record))
+}
 
 pub live can_undo = @record.undone() is not none
 pub live can_throw = @player is not none and aim.chosen is not none

@@ -53,17 +53,20 @@ view PlanList(side: Side, leaf: Leaf) {
   live place = session.game.pond.leaves.find(leaf)
   live found = @place.map(index => plans_for(session.game, side, index))
 
-  plans = @found else return
+  list = @found else return
 
   <div class="plans">
-    <p>{words.about_plans(session.record, side, leaf, plans)}</p>
-    <Group title="Take {leaf.label()}" plans={plans.takes}/>
-    <Group title="Save {leaf.label()}" plans={plans.saves}/>
-    <Group title="Take {leaf.label()} with two stones" plans={plans.two_stone}/>
+    <p>{words.about_plans(session.record, side, leaf, list)}</p>
+    <Group title="Take {leaf.label()}" plans={list.takes}/>
+    <Group title="Save {leaf.label()}" plans={list.saves}/>
+    <Group title="Take {leaf.label()} with two stones" plans={list.two_stone}/>
   </div>
 }
 
 view Group(title: Str, plans: [Plan]) {
+  // Every change to the game is saved, so choosing a plan or a reminder never makes one.
+  claim never uses Storage
+
   var shows_all = false
 
   if plans.is_empty() { return }
