@@ -169,10 +169,21 @@ always does.
 - The sentence is made from just the leaves that the line takes, saves or delays, with their turns, in
   order of their names.
 
+**Reminders**
+
+- A throw starts a reminder exactly when it's the first line of one of the picked leaf's two-stone
+  plans, and that reminder has the plan's leaf and second line. The throw ends its own side's old
+  reminder, and leaves the other side's.
+- A reminder is due exactly when it's the turn of the side that threw its first line, two turns later,
+  in a game with the same players, the same deal and the same throws up to and including that line.
+- Its line is offered exactly when it still takes the leaf, and then its turn and gain come true.
+- The button that chooses a plan or a reminder can't save anything, so it can't throw, undo or start a
+  game. The compiler checks this one.
+
 ## What's only tested
 
-The proofs stop at the values in site/src/rules. No proof covers what the page passes to them, the
-browser's storage, or what's drawn.
+Apart from that last rule, the proofs stop at the values in site/src/rules. No proof covers what the
+page passes to them, the browser's storage, or what's drawn.
 
 - How a rival breaks a tie between lines, and so how well it plays. The only check of that is that,
   over ten deals, each rival outscores the one before it.
@@ -183,8 +194,11 @@ browser's storage, or what's drawn.
 - A puzzle's hints. They're compared with a plain search in every position that a puzzle can reach,
   and the longest searches are timed on the built site.
 - That the Heron's line is a helpful hint.
-- That picking a leaf or choosing a plan never changes the game, and what ends a pick.
-- The words of the list, the sentence and the prompt, which rings a pick dims, and when badges show.
+- That picking a leaf or showing a reminder never changes the game, and what ends a pick.
+- That a reminder waits until the turns have been shown, and stays through picks, lines and Escape. That
+  Undo, a new game, a reload or another tab drops it, even if the same position then comes up again.
+- The words of the list, a reminder, the sentence and the prompt, which rings a pick dims, and when
+  badges show.
 - How soon a list appears, which is timed on the built site with the most rings that a duel can have.
 - That a turn fits on a phone, which is measured at 844 by 390, at 390 by 760 and at 390 by 700.
 - Everything on the screen: the painted waves and leaves, the commentary, the mouse, touch and keys,
@@ -194,7 +208,8 @@ browser's storage, or what's drawn.
 
 Tests also back up the proofs. They compare each turn and forecast of whole duels with a plain model
 of the rules, and each rival's answers to meetings with what comes of moving the water. The model also
-makes every leaf's plans, on each turn of three duels.
+makes every leaf's plans, on each turn of three duels, and the reminder for one of each leaf's two-stone
+plans after all 27 answers.
 
 No test checks how the animation looks or what the sounds are like. A saved game's rows and strides
 are checked at run time, as it's read, and one that can't be read gives a fresh duel.
