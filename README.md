@@ -142,25 +142,27 @@ always does.
 
 **The rivals**
 
-- A rival makes the throw that it rates highest, of the lines that it considers. The Otter and the
-  Heron consider all 27.
+How a rival chooses its line is proved. That it then answers your throw with that line is only tested.
+
+- A rival chooses the line that it rates highest, of those that it considers. The Duckling considers 4,
+  the Frog 11, and the Otter and the Heron all 27.
 - It rates a line first by the leaves that the page's own `forecast` gives to each side, so cancelling
   a meeting gains as much as making one. A leaf counts for less if another stone comes before it's won.
 - The Duckling, the Frog and the Otter never pass over one of their lines that would cancel one more
   meeting, or win one more leaf, and leave them no worse off at any other leaf.
 - The Heron picks the line that it rates highest after your best reply. So it may leave a meeting alone,
   when cancelling does no better against that reply.
-- With the game's last stone, a rival gets the best final margin that any of its lines could. With
-  the stone before that, the Heron makes sure of as good a margin as any line could.
-- Outside a puzzle, Hint gives the line that the Heron would choose, whoever the rival is.
+- With the game's last stone, a rival gets the best final margin that any of its lines could.
+- Outside a puzzle, Hint gives the line that the Heron would choose, whoever the rival is. For either
+  side's last stone, no line is sure of a better final margin.
 
 **Plans**
 
 - Every plan comes true. If its lines are thrown and nobody else throws, the leaf is taken on the turn
   shown, or stays afloat for a save, and the final lead grows by the gain shown. Those captures are the
   forecast's, and no more waiting would change them.
-- A line is listed as a take, or as a save, exactly when it's one. The list has the turn on which the
-  leaf is already due to you just when it is.
+- A line is listed as a take, or as a save, exactly when it's one.
+- The list says that the leaf is already due to you exactly when it is, and gives the right turn.
 - Two-stone plans are listed only when no line takes the leaf, it isn't due to you, and you have two
   stones. Then every first line that can lead to a take is there, with its best second. Where the sides
   take turns, the second stone is one of yours, on your next turn.
@@ -174,16 +176,17 @@ always does.
 - A throw starts a reminder exactly when it's the first line of one of the picked leaf's two-stone
   plans, and that reminder has the plan's leaf and second line. The throw ends its own side's old
   reminder, and leaves the other side's.
-- A reminder is due exactly when it's the turn of the side that threw its first line, two turns later,
-  in a game with the same players, the same deal and the same throws up to and including that line.
-- Its line is offered exactly when it still takes the leaf, and then its turn and gain come true.
+- A reminder is for the next turn of the side that threw its first line, and no other turn. It's only
+  for the same game: the same players, the same deal, and the same throws through that first line.
+- Its line is offered exactly when it still takes the leaf. If you throw it and nobody else throws, its
+  turn and gain come true.
 - The button that chooses a plan or a reminder can't save anything, so it can't throw, undo or start a
   game. The compiler checks this one.
 
 ## What's only tested
 
-Apart from that last rule, the proofs stop at the values in site/src/rules. No proof covers what the
-page passes to them, the browser's storage, or what's drawn.
+The proofs are about the game's rules, in site/src/rules, apart from the one about a plan's button. No
+proof covers what the page passes to those rules, the browser's storage, or what's drawn.
 
 - How a rival breaks a tie between lines, and so how well it plays. The only check of that is that,
   over ten deals, each rival outscores the one before it.
