@@ -1,5 +1,5 @@
-// Opens the built site in Chromium. Page tests have a simulated clock and can't read a style, so
-// what needs either is checked by the scripts that use this.
+// Opens the built site in Chromium. Page tests have a simulated clock, and can't read a style or
+// make a double tap, so what needs one of those is checked by the scripts that use this.
 import { spawn } from "node:child_process";
 import { once } from "node:events";
 import { mkdtemp, readFile, rm } from "node:fs/promises";
@@ -60,7 +60,13 @@ function pageOf(send, address) {
     await send("Page.removeScriptToEvaluateOnNewDocument", script);
   }
 
-  return { send, run, until, open };
+  async function resize(width, height, { touch }) {
+    const screen = { width, height, deviceScaleFactor: 2, mobile: touch };
+    await send("Emulation.setTouchEmulationEnabled", { enabled: touch });
+    await send("Emulation.setDeviceMetricsOverride", screen);
+  }
+
+  return { send, run, until, open, resize };
 }
 
 export async function withPage(check) {
