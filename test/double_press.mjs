@@ -78,6 +78,113 @@ async function checkComparingTwoLines(page) {
   }
 }
 
+// These are pairs of columns and rows, on either side of each kind of edge between two lines, and
+// within one line.
+const neighbors = [
+  [[3, 4.3], [3, 4.7]],
+  [[12, 1.7], [12, 1.3]],
+  [[6.8, 2], [7.2, 2]],
+  [[8.2, 9], [7.8, 9]],
+  [[11.7, 6], [11.3, 6]],
+  [[3.3, 6], [3.7, 6]],
+  [[0.7, 7], [0.3, 7]],
+  [[0.3, 7], [0.7, 7]],
+  [[14.3, 3], [14.7, 3]],
+  [[14.7, 3], [14.3, 3]],
+  [[9.8, 7.8], [10.2, 8.2]],
+];
+
+// What each press chooses is found by making the two as separate clicks.
+async function checkNeighbors(page, doublePress, lines) {
+  const outcomes = new Set();
+  for (const cells of neighbors) {
+    await openPond(page, lines);
+    const before = (await page.run(readGame)).thrown;
+    const places = await Promise.all(cells.map((cell) => page.run(placeOf, ...cell)));
+    const chosen = [];
+    for (const place of places) {
+      await click(page, place, 1);
+      chosen.push((await page.run(readGame)).chosen);
+    }
+
+    await openPond(page, lines);
+    await doublePress(page, ...places);
+    const isSame = chosen[0] === chosen[1];
+    const expected = isSame
+      ? { chosen: null, thrown: [...before, chosen[0]] }
+      : { chosen: chosen[1], thrown: before };
+    assert.deepEqual(await page.run(readGame), expected, `${doublePress.name} on ${chosen}`);
+    outcomes.add(isSame);
+  }
+
+  assert.equal(outcomes.size, 2, "some pairs throw, and some don't");
+}
+
+// A double click throws nothing if something has come between its presses and their line.
+async function checkInterruptions(page) {
+  await openPond(page, []);
+  const [here, below] = [await page.run(placeOf, 3, 5), await page.run(placeOf, 3, 6)];
+  const key = (name) => page.send("Input.dispatchKeyEvent", { type: "keyDown", key: name });
+  const turnPlayed = () => page.until(() => document.querySelector(".aiming") !== null);
+
+  // Each returns the throws that it has made by other means.
+  const interruptions = {
+    async "a key chose the second press's line"() {
+      await click(page, here, 1);
+      await key("ArrowDown");
+      await click(page, below, 2);
+      return [];
+    },
+    async "a key chose another line during the second press"() {
+      await click(page, here, 1);
+      await mouse(page, "mousePressed", here, 2);
+      await key("ArrowDown");
+      await mouse(page, "mouseReleased", here, 2);
+      return [];
+    },
+    async "the second press was dragged to another line"() {
+      await click(page, here, 1);
+      await mouse(page, "mousePressed", here, 2);
+      await mouse(page, "mouseMoved", below, 0);
+      await mouse(page, "mouseReleased", below, 2);
+      return [];
+    },
+    async "the first press came while a turn was playing"() {
+      for (const name of ["ArrowDown", "t"]) await key(name);
+      await click(page, here, 1);
+      await turnPlayed();
+      await click(page, here, 2);
+      return ["5/4"];
+    },
+    async "the first press was for the other side"() {
+      for (const name of ["ArrowDown", "t"]) await key(name);
+      await turnPlayed();
+      await click(page, await page.run(placeOf, 12, 5), 1);
+      await key("u");
+      await click(page, here, 2);
+      return [];
+    },
+  };
+
+  const wrong = [];
+  for (const [name, steps] of Object.entries(interruptions)) {
+    await openPond(page, []);
+    const thrown = await steps();
+    await hear(page, "click", "click", "dblclick");
+    if ((await page.run(readGame)).thrown.join() !== thrown.join()) wrong.push(name);
+  }
+
+  assert.deepEqual(wrong, []);
+}
+
 await withPage(async (page) => {
   await checkComparingTwoLines(page);
+  for (const lines of [[], [[1, 3]]]) {
+    await page.resize(390, 700, { touch: true });
+    await checkNeighbors(page, doubleTap, lines);
+    await page.resize(1280, 800, { touch: false });
+    await checkNeighbors(page, doubleClick, lines);
+  }
+
+  await checkInterruptions(page);
 });
