@@ -15,7 +15,8 @@ It's a web page written in Stet, whose pages are experimental. It has been tried
 ## Playing
 
 Click or drag on the pond to choose a line, or use the buttons under it, and then press **Throw**.
-The arrow keys and T do the same. Only the arrows repeat when they're held.
+The arrow keys and T do the same. Only the arrows repeat when they're held. A double click or tap on
+the pond throws, but only when both of its presses chose the same line.
 
 The **forecast** gives the net wave under each leaf on each of the next six turns, and outlines what
 your line would change. Point at a figure, tap it, or reach it with Tab and the arrows, to see the

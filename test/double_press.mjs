@@ -96,10 +96,12 @@ const neighbors = [
 
 // What each press chooses is found by making the two as separate clicks.
 async function checkNeighbors(page, doublePress, lines) {
-  const outcomes = new Set();
+  await openPond(page, lines);
+  const before = (await page.run(readGame)).thrown;
+  const pairs = [];
   for (const cells of neighbors) {
-    await openPond(page, lines);
-    const before = (await page.run(readGame)).thrown;
+    // A press on the bank keeps the stride, which is 4 when the page opens.
+    await page.run(() => document.querySelector("[aria-label='Stride 4']").click());
     const places = await Promise.all(cells.map((cell) => page.run(placeOf, ...cell)));
     const chosen = [];
     for (const place of places) {
@@ -107,17 +109,18 @@ async function checkNeighbors(page, doublePress, lines) {
       chosen.push((await page.run(readGame)).chosen);
     }
 
+    pairs.push({ places, chosen, isSame: chosen[0] === chosen[1] });
+  }
+
+  assert.ok(pairs.some(({ isSame }) => isSame) && pairs.some(({ isSame }) => !isSame));
+  for (const { places, chosen, isSame } of pairs) {
     await openPond(page, lines);
     await doublePress(page, ...places);
-    const isSame = chosen[0] === chosen[1];
     const expected = isSame
       ? { chosen: null, thrown: [...before, chosen[0]] }
       : { chosen: chosen[1], thrown: before };
     assert.deepEqual(await page.run(readGame), expected, `${doublePress.name} on ${chosen}`);
-    outcomes.add(isSame);
   }
-
-  assert.equal(outcomes.size, 2, "some pairs throw, and some don't");
 }
 
 // A double click throws nothing if something has come between its presses and their line.

@@ -61,7 +61,7 @@ function pageOf(send, address) {
   }
 
   async function resize(width, height, { touch }) {
-    const screen = { width, height, deviceScaleFactor: 2, mobile: touch };
+    const screen = { width, height, deviceScaleFactor: 1, mobile: touch };
     await send("Emulation.setTouchEmulationEnabled", { enabled: touch });
     await send("Emulation.setDeviceMetricsOverride", screen);
   }

@@ -17,6 +17,14 @@ var is_dragging = false
 // with its first click, and the second then lands here.
 var owns_clicks = false
 
+var last_aimed: Throw? = none
+
+// The line that the latest press chose, unless a key or a change to the game has since dropped it.
+live pressed_line: Throw? = if aim.chosen == @last_aimed { @last_aimed } else { none }
+
+// What that was as the latest press began.
+var line_before: Throw? = none
+
 fn animate(canvas: HTMLCanvasElement) {
   var last_frame = 0.0
   loop {
@@ -42,15 +50,24 @@ fn throw_at(event: PointerEvent) -> Throw? {
 }
 
 fn aim_at(event: PointerEvent) {
-  if throw_at(event) is some(throw) { aim.choose(throw) }
+  @last_aimed = throw_at(event)
+  if @last_aimed is some(throw) { aim.choose(throw) }
 }
 
 // A finger may only be scrolling the page, so it aims by a tap alone, which arrives as a click.
 fn press(event: PointerEvent) {
   if event.click_count <= 1 { @owns_clicks = true }
   if event.button != 0 or not @owns_clicks { return }
+  @line_before = @pressed_line
   @is_dragging = true
   aim_at(event)
+}
+
+// A browser counts two presses as a double one if they're near, and so they may be on two lines.
+fn throw_if_repeated() {
+  if @owns_clicks and @pressed_line is not none and @pressed_line == @line_before {
+    session.throw_stone()
+  }
 }
 
 fn follow(event: PointerEvent) {
@@ -72,6 +89,6 @@ pub view Board() {
     on.pointercancel={@is_dragging = false}
     on.pointerleave={aim.hover(none)}
     on.mouseleave={@owns_clicks = false}
-    on.dblclick={if @owns_clicks { session.throw_stone() }}
+    on.dblclick={throw_if_repeated()}
   ></canvas>
 }
