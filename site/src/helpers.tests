@@ -33,6 +33,23 @@ pub fn open_game(saved: Str) -> BrowserTab {
   tab
 }
 
+pub fn open_on_phone(saved: Str, width: Int, height: Int) -> BrowserTab {
+  tab = open_blank_tab()
+  tab.add_touch_screen()
+  tab.resize(width, height, pixel_ratio: 3.0)
+  tab.store(:local, "game", saved)
+  tab.visit("/")
+  tab.set_frame_rate(2)
+  tab
+}
+
+// Unlike `tap`, this doesn't scroll to its target, and it hits whatever is on top there.
+pub fn touch(tab: BrowserTab, target: Str) {
+  box = tab.bounding_box(target)
+  tab.finger_down(css("html"), box.x + box.width / 2.0, box.y + box.height / 2.0)
+  tab.finger_up()
+}
+
 // The canvas's pixel at the middle of a cell. Gold's bank is column -1.
 fn pixel_of(
   tab: BrowserTab,

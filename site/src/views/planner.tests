@@ -1,6 +1,6 @@
 import json
 import test_tabs { BrowserTab, css, open_tab, wait }
-import ../helpers { open_after, open_game, picked, play, pressed, promised, saved_game }
+import ../helpers { open_after, open_game, open_on_phone, picked, play, pressed, promised, saved_game, touch }
 
 with test_tabs
 
@@ -184,16 +184,6 @@ test "How to play explains plans" {
   expect tab.has_text(test_tabs.role(:dialog), "a plan's gain is what it adds to your final lead")
 }
 
-fn open_on_phone(saved: Str, width: Int, height: Int) -> BrowserTab {
-  tab = test_tabs.open_blank_tab()
-  tab.add_touch_screen()
-  tab.resize(width, height, pixel_ratio: 3.0)
-  tab.store(:local, "game", saved)
-  tab.visit("/")
-  tab.set_frame_rate(2)
-  tab
-}
-
 // The page is at its top, and all that a turn needs is on the screen, with none over another.
 fn expect_in_view(tab: BrowserTab, width: Int, height: Int) {
   parts = ".scores, .tools, .prompt, canvas, .promise, .controls button, .leaves button, .reminder, .plans"
@@ -204,13 +194,6 @@ fn expect_in_view(tab: BrowserTab, width: Int, height: Int) {
     expect box.y >= 0.0 and box.y + box.height <= F64(height)
     expect boxes[..i].all(other => not other.overlaps(box))
   }
-}
-
-// Unlike `tap`, this doesn't scroll to its target, and it hits whatever is on top there.
-fn touch(tab: BrowserTab, target: Str) {
-  box = tab.bounding_box(target)
-  tab.finger_down(css("html"), box.x + box.width / 2.0, box.y + box.height / 2.0)
-  tab.finger_up()
 }
 
 test "on a phone, either way up, a leaf is picked and saved with the whole pond in view" {
