@@ -1,5 +1,8 @@
+import json
 import test_tabs { BrowserTab, css, open_tab, wait }
 import ../helpers { open_game, open_on_phone, pressed, saved_game, touch }
+import ../rules/puzzles { Puzzle }
+import ../rules/record { Record }
 
 with test_tabs
 
@@ -53,4 +56,76 @@ test "the notice doesn't follow you into a new game, or outlast an Undo in anoth
   }
 
   expect notices(tab) == 0
+}
+
+// Every way in which the game on the screen can change.
+type Change =
+  | undo
+  | throw
+  | same_puzzle
+  | duel
+  | reload
+  | undo_elsewhere
+  | undo_and_redo_elsewhere
+  | missed_undo
+  | storage_cleared
+  | save_spoiled
+
+fn make(tab: BrowserTab, change: Change, puzzle: Puzzle, lost: Str) {
+  undone = saved_game(:puzzle(puzzle), [])
+  match change {
+    :undo => tab.press("u")
+    :throw => helpers.start_throw(tab, 1, 3)
+    :same_puzzle => helpers.start_game(tab, puzzle.title)
+    :duel => helpers.start_game(tab, "Two players")
+    :reload => {
+      tab.reload()
+      tab.set_frame_rate(2)
+    }
+    :undo_elsewhere => tab.store(:local, "game", undone)
+    :undo_and_redo_elsewhere => for saved in [undone[..], lost] { tab.store(:local, "game", saved) }
+    :missed_undo => {
+      tab.store(:local, "game", undone, is_heard: false)
+      helpers.start_throw(tab, 1, 3)
+    }
+    :storage_cleared => tab.store(:local, "game", none)
+    :save_spoiled => tab.store(:local, "game", "nonsense")
+  }
+}
+
+// Whether it's your throw in a puzzle that's lost. record.tests checks hints against a plain
+// search.
+fn is_lost(tab: BrowserTab) -> Bool {
+  record = json.try_decode<Record>(tab.stored(:local, "game") else "") else return false
+  record.game().thrower() is not none and record.hint() is none
+}
+
+// These are the puzzles that go on after a wrong throw.
+test "any change to the game ends the notice, and Hint brings it back only if it's true" {
+  set_time_limit(240s)
+  puzzle = each(Puzzle.pair, Puzzle.crosswind, Puzzle.harvest)
+  lost =
+    json.encode(Record { mode: :puzzle(puzzle), seed: 1 }.with_throw(helpers.throws_of("1/3")[0]))
+  tab = open_game(saved_game(:friends, []))
+  for change in Change.all {
+    tab.store(:local, "game", lost)
+    expect notices(tab) == 0
+    tab.press("h")
+    expect notices(tab) == 1
+
+    make(tab, change, puzzle, lost)
+    expect (change, notices(tab)) == (change, 0)
+
+    // The pond is behind the saved game while a turn is being shown, so Hint has to wait for it.
+    if change == :throw {
+      tab.press("h")
+      expect notices(tab) == 0
+      wait(10s)
+      expect notices(tab) == 0
+    }
+
+    for _ in 0..2 { tab.press("h") }
+    expect notices(tab) == if is_lost(tab) { 1 } else { 0 }
+    tab.store(:local, "game", saved_game(:friends, []))
+  }
 }
