@@ -106,6 +106,8 @@ reload or a change to the game from another tab drops both. It isn't saved, and 
 - A puzzle is solved by taking the leaves that it asks for, while the rival takes none. Its Hint gives
   a line from which it can still be solved, and says that there's none only when that's so. It answers
   within a quarter of a second.
+- "No line can solve it" takes the place of the puzzle's brief, so it shows once and covers nothing. It
+  stays until any change to the game, from any tab.
 
 ## What's proved
 
@@ -224,7 +226,8 @@ In site/src, rules/ has the game and its claims, with no vars or views. state/ h
 the markup, and paint/ the canvas. A game is saved as its deal and its throws, and is played again
 to load it. A turn is saved before it's animated, so interrupting the animation loses nothing.
 
-The page uses Stet's look, data table, dialogs, shortcuts, tooltips, toasts and icons. It leaves out
+The page uses Stet's look, data table, dialogs, shortcuts, tooltips and icons. It leaves out toasts,
+since one lies over a phone's controls, and goes by a timer and not with the position. It leaves out
 extra/undo, because the saved list of throws is already a history, and one that outlasts a reload.
 The forecast moves its focus with widgets/list_keys, and not with the data table's grid, which is a
 spreadsheet's cursor, for selecting, editing and pasting in one long scrolling list. A tapped figure's

@@ -11,10 +11,15 @@ async function busyMs(page) {
   return 1000 * metrics.find(({ name }) => name === "ScriptDuration").value;
 }
 
+function hasAnswered() {
+  const isLost = document.querySelector(".prompt").textContent.includes("No line can solve it");
+  return isLost || document.querySelector(".throw:enabled") !== null;
+}
+
 async function timeHint(page) {
   const before = await busyMs(page);
   await page.run(() => document.querySelector(".tools button:has(.word)").click());
-  await page.until(() => document.querySelector(".throw:enabled, .toast") !== null);
+  await page.until(hasAnswered);
   return Math.round((await busyMs(page)) - before);
 }
 

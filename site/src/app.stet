@@ -1,5 +1,4 @@
 import icons { Icon }
-import widgets/toasts
 import widgets/tooltips
 import ./state/look_ahead
 import ./state/session
@@ -38,7 +37,6 @@ view Page() {
     </div>
     if @shows_menu { <GameMenu on.close={@shows_menu = false}/> }
     if @shows_help { <Help on.close={@shows_help = false}/> }
-    <toasts.ToastList/>
     <tooltips.Tooltips delay={700ms}/>
   </main>
 }

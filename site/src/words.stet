@@ -140,6 +140,8 @@ fn warning(taker: Str, threats: [Meeting], lost: [Leaf]) -> Text {
   sentences.join(" ")
 }
 
+pub const dead_end = "No line can solve it from here. Undo your last throw."
+
 // What the player should be thinking about, given the meetings that are due.
 pub fn prompt(record: Record, game: Game, meetings: [Meeting]) -> Text {
   side = game.thrower() else return "{verdict(record, game)}. {final_score(record, game)}"

@@ -1,6 +1,5 @@
 // The game that's being played. It's saved after each throw, and is the same in every tab.
 import storage
-import widgets/toasts
 import ../rules/record { Mode, Record }
 import ../rules/reminders { Reminder, after_throw }
 import ../rules/stones { Side }
@@ -53,6 +52,9 @@ pub live reminder: Reminder? = if @player is none {
   @reminders.first_where(it => it.is_due(@record))
 }
 
+// Whether Hint has found that the puzzle can't be solved from this position.
+pub var is_dead_end = false
+
 pub live can_undo = @record.undone() is not none
 pub live can_throw = @player is not none and aim.chosen is not none
 
@@ -98,7 +100,7 @@ pub fn hint() {
   if @record.hint() is some(throw) {
     aim.choose(throw)
   } else {
-    toasts.show("No line can solve it from here. Undo your last throw.")
+    @is_dead_end = true
   }
 }
 
@@ -124,5 +126,6 @@ fn settle() {
   look_ahead.clear()
   pick.clear()
   @reminders = []
+  @is_dead_end = false
   playback.stop()
 }

@@ -10,6 +10,7 @@ import ./keys
 
 live status = match playback.beat {
   some(beat) => words.happening(session.record, beat)
+  none if session.is_dead_end => words.dead_end
   none => words.prompt(session.record, session.game, schedule(future.standing_outlooks))
 }
 

@@ -58,6 +58,18 @@ test "the notice doesn't follow you into a new game, or outlast an Undo in anoth
   expect notices(tab) == 0
 }
 
+test "the notice stays while you try lines, and the puzzle's brief is back after Undo" {
+  tab = open_game(saved_game(:puzzle(:harvest), [(0, 3)]))
+  for key in ["h", "down", "right", "escape"] { tab.press(key) }
+
+  // An open tab keeps its game when the save is spoiled.
+  tab.store(:local, "game", "nonsense")
+  wait(6s)
+  expect tab.is_visible("Turn 2") and tab.texts(css(".prompt")) == [notice]
+  tab.press("u")
+  expect tab.texts(css(".prompt")) == ["Harvest: Take all six leaves with three stones."]
+}
+
 // Every way in which the game on the screen can change.
 type Change =
   | undo
@@ -69,7 +81,6 @@ type Change =
   | undo_and_redo_elsewhere
   | missed_undo
   | storage_cleared
-  | save_spoiled
 
 fn make(tab: BrowserTab, change: Change, puzzle: Puzzle, lost: Str) {
   undone = saved_game(:puzzle(puzzle), [])
@@ -89,7 +100,6 @@ fn make(tab: BrowserTab, change: Change, puzzle: Puzzle, lost: Str) {
       helpers.start_throw(tab, 1, 3)
     }
     :storage_cleared => tab.store(:local, "game", none)
-    :save_spoiled => tab.store(:local, "game", "nonsense")
   }
 }
 
@@ -114,7 +124,7 @@ test "any change to the game ends the notice, and Hint brings it back only if it
     expect notices(tab) == 1
 
     make(tab, change, puzzle, lost)
-    expect (change, notices(tab)) == (change, 0)
+    expect "{change.name}: {notices(tab)}" == "{change.name}: 0"
 
     // The pond is behind the saved game while a turn is being shown, so Hint has to wait for it.
     if change == :throw {

@@ -119,7 +119,7 @@ test "a hint says when a puzzle is lost, and after Undo the hints solve it" {
   tab = open_game(`{"mode": {"puzzle": "crosswind"}, "seed": 1}`)
   play(tab, 1, 3)
   tab.click("Hint")
-  expect tab.has_text(css(".toast"), "No line can solve it") and tab.is_disabled("Throw")
+  expect tab.has_text(css(".prompt"), "No line can solve it") and tab.is_disabled("Throw")
   tab.click("Undo")
   for _ in 0..2 {
     tab.click("Hint")
@@ -151,7 +151,7 @@ test "the hints solve Harvest, and say when its first throw has lost it" {
   tab = open_game(saved_game(:puzzle(:harvest), []))
   play(tab, 1, 3)
   tab.click("Hint")
-  expect tab.has_text(css(".toast"), "No line can solve it") and tab.is_disabled("Throw")
+  expect tab.has_text(css(".prompt"), "No line can solve it") and tab.is_disabled("Throw")
   tab.click("Undo")
   for line in ["2/4", "6/3", "7/4"] {
     tab.click("Hint")
