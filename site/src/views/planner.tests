@@ -1,6 +1,9 @@
 import json
 import test_tabs { BrowserTab, css, open_tab, wait }
-import ../helpers { open_after, open_game, open_on_phone, picked, play, pressed, promised, saved_game, touch }
+import ../helpers {
+  open_after, open_game, open_on_phone, picked, play, pressed, promised, saved_game, touch,
+}
+import ../rules/puzzles { Puzzle }
 
 with test_tabs
 
@@ -289,4 +292,19 @@ test "on a phone, a reminder stays put while the list under it is swiped" {
   tab.finger_up()
   expect tab.bounding_box(css(".plans p")).y < top and tab.bounding_box(css(".reminder")) == place
   expect_in_view(tab, 844, 390)
+}
+
+test "on a small phone on its side, a stone is thrown with the whole pond and every leaf in view" {
+  set_time_limit(120s)
+  (width, height) = each((568, 320), (600, 360))
+  tab = open_on_phone(saved_game(:friends, []), width, height)
+  expect_in_view(tab, width, height)
+  expect tab.count(css(".leaves button")) == 10
+  for target in ["Square 7", "Stride 4", "Throw"] { touch(tab, target) }
+  expect tab.stored(:local, "game") == saved_game(:friends, [(6, 4)])
+}
+
+test "on a small phone on its side, a long brief leaves all of Throw in view" {
+  (puzzle, width, height) = each((Puzzle.meet, 667, 375), (Puzzle.crosswind, 640, 360))
+  expect_in_view(open_on_phone(saved_game(:puzzle(puzzle), []), width, height), width, height)
 }
