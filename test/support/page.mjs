@@ -66,7 +66,17 @@ function pageOf(send, address) {
     await send("Emulation.setDeviceMetricsOverride", screen);
   }
 
-  return { send, run, until, open, resize };
+  // Presses the first button whose label starts with these words, once it's there and enabled.
+  function press(label) {
+    return until((words) => {
+      const isNamed = (button) => (button.ariaLabel ?? button.textContent).trim().startsWith(words);
+      const button = [...document.querySelectorAll("button:enabled")].find(isNamed);
+      button?.click();
+      return button !== undefined;
+    }, label);
+  }
+
+  return { send, run, until, open, resize, press };
 }
 
 export async function withPage(check) {
