@@ -70,6 +70,7 @@ h1 {
   .game { grid-template-columns: minmax(0, 1fr); padding-inline: 0.6rem }
 }
 
+.pondside { display: contents }
 .stage { display: grid; grid-template-columns: minmax(0, 1fr) }
 .stage > * { grid-area: 1 / 1 }
 
@@ -97,16 +98,16 @@ dialog h3 { margin-block: 1rem 0.4rem; color: var(--muted-foreground); font-size
 }
 
 /* Upright, the plans take the room beside the pond. */
-@media (max-width: 600px) {
+@media (width < 568px), (width <= 600px) and (height > 430px) {
   .game { grid-template-columns: auto minmax(0, 1fr) }
-  .column > *, .leaves { grid-column: 1 / -1 }
+  .column > *, .pondside > *, .leaves { grid-column: 1 / -1 }
   .leaves { grid-row: 4 }
   .game:has(.planner) .stage { grid-area: 5 / 1 }
   .offers { grid-area: 5 / 2 }
 }
 
 /* On its side, the pond has the left of the screen, and all that's pressed has the right. */
-@media (min-width: 601px) and (max-height: 500px) {
+@media (width > 600px) and (height <= 500px), (width >= 568px) and (height <= 430px) {
   .game {
     grid-template:
       "scores header" 2.75rem
@@ -127,4 +128,43 @@ dialog h3 { margin-block: 1rem 0.4rem; color: var(--muted-foreground); font-size
   .offers { grid-area: plans }
   .promise { grid-area: promise }
   .controls { grid-area: controls }
+}
+
+/* On a phone, each half is just as high as the screen, so that long words in one never push the
+   other off it. Below 568 by 320 and 750 by 280, the page scrolls. */
+@media (568px <= width <= 932px) and (height <= 430px) {
+  .game {
+    --least-height: 20rem;
+    --half-height: calc(max(100svh, var(--least-height)) - 0.5rem);
+    --button-height: clamp(2.25rem, 25svh - 3.25rem, 2.75rem);
+
+    /* The pond leaves room for the scores, and for three lines of the prompt. */
+    grid-template:
+      "pondside header" auto
+      "pondside leaves" auto
+      "pondside plans" minmax(0, 1fr)
+      "pondside promise" auto
+      "pondside controls" auto
+      / minmax(0, calc((var(--half-height) - 5.9rem) * 1020 / 588)) minmax(min(20rem, 52vw), 1fr);
+    gap: 0.25rem 0.5rem;
+    padding-top: 0.25rem;
+  }
+
+  .pondside {
+    container: pondside / inline-size;
+    grid-area: pondside;
+    display: flex;
+    flex-direction: column;
+    gap: 0.25rem;
+    height: var(--half-height);
+  }
+
+  /* The prompt has the spare room, so the pond stays put unless the words need more than that. */
+  .prompt { flex: 1 0 auto }
+  .stage { container: stage / size; aspect-ratio: 1020 / 588; min-height: 0 }
+  .tools button { height: var(--button-height); min-height: 0 }
+}
+
+@media (750px <= width <= 932px) and (height <= 430px) {
+  .game { --least-height: 17.5rem }
 }

@@ -21,11 +21,13 @@ view Page() {
   <main class="game dark" on.keydown={keys.press(event)} on.pointerup={look_ahead.end_tap()}>
     <Header/>
     <div class="column">
-      <Scores/>
-      <Status/>
-      <div class="stage">
-        <Board/>
-        if session.is_finished { <Result on.choose_game={@shows_menu = true}/> }
+      <div class="pondside">
+        <Scores/>
+        <Status/>
+        <div class="stage">
+          <Board/>
+          if session.is_finished { <Result on.choose_game={@shows_menu = true}/> }
+        </div>
       </div>
       <Promise/>
       <Controls/>

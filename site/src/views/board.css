@@ -10,7 +10,7 @@ canvas {
 
 .aiming { cursor: crosshair }
 
-@media (max-width: 600px) {
+@media (width < 568px), (width <= 600px) and (height > 430px) {
   canvas {
     width: clamp(12rem, (100svh - 18.7rem) * 588 / 1020, 100%);
     aspect-ratio: 588 / 1020;
@@ -21,4 +21,8 @@ canvas {
   :global(.game:has(.planner)) canvas {
     width: min(max(12rem, (100svh - 21.4rem) * 588 / 1020), 100vw - 8.6rem);
   }
+}
+
+@media (568px <= width <= 932px) and (height <= 430px) {
+  canvas { width: min(100%, 100cqh * 1020 / 588); margin-inline: auto }
 }

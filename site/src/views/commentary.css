@@ -33,6 +33,10 @@
   .promise { font-size: 0.8rem }
 }
 
-@media (max-width: 600px) {
+@media (width < 568px), (width <= 600px) and (height > 430px) {
   .prompt { min-height: 3lh }
+}
+
+@media (568px <= width <= 932px) and (height <= 430px) {
+  .promise { font-size: 0.75rem }
 }

@@ -47,3 +47,10 @@ svg {
 @media (max-height: 500px) {
   button { height: 2.3rem }
 }
+
+@media (568px <= width <= 932px) and (height <= 430px) {
+  .controls { gap: 0.25rem }
+  .strides { flex-basis: 12rem }
+  button { height: var(--button-height); min-height: 0 }
+  svg { width: 2.3rem }
+}

@@ -48,3 +48,7 @@ h3 { grid-column: 1 / -1; color: var(--side); font: 600 0.85rem / 1.2 var(--font
 
   p { font-size: 0.75rem }
 }
+
+@media (568px <= width <= 932px) and (height <= 430px) {
+  .leaves button { height: calc(0.8 * var(--button-height)) }
+}

@@ -38,3 +38,11 @@ h2 { font-size: 1.15rem; font-weight: 400 }
   .points { width: 2.4rem; font-size: 1.1rem }
   .stone { width: 5px }
 }
+
+@container pondside (width < 20rem) {
+  .scores, .score { gap: 0.25rem }
+  .points { width: 1.8rem; font-size: 0.9rem }
+  .turn, h2 { font-size: 0.85rem }
+  .stones { gap: 1px }
+  .stone { width: 4px }
+}
