@@ -308,3 +308,34 @@ test "on a small phone on its side, a long brief leaves all of Throw in view" {
   (puzzle, width, height) = each((Puzzle.meet, 667, 375), (Puzzle.crosswind, 640, 360))
   expect_in_view(open_on_phone(saved_game(:puzzle(puzzle), []), width, height), width, height)
 }
+
+// Whether the list has all of this plan in it, above the fade at its foot.
+fn shows_whole(tab: BrowserTab, text: Str) -> Bool {
+  (frame, box) = (tab.bounding_box(css(".plans")), tab.bounding_box(plan(text)))
+  frame.y <= box.y and box.y + box.height <= frame.y + frame.height - 8.0
+}
+
+test "on a short phone on its side, a reminder leaves room for the sentence and for each plan" {
+  set_time_limit(120s)
+  (width, height) = each((750, 292), (800, 280), (568, 320))
+  tab = open_on_phone(saved_game(:friends, []), width, height)
+  tab.tap("Pick B3")
+  helpers.play(tab, 7, 4)
+  helpers.play(tab, 9, 3)
+  expect tab.texts(css(".reminder :is(h3, button)")) == ["Finish B3", "3/3 turn 4, gain 9"]
+  expect_in_view(tab, width, height)
+
+  for target in [plan("3/3 turn 4, gain 9"), "Pick K3"] { touch(tab, target) }
+  expect promised(tab) == "Takes A3 on turn 6. Takes B3 on turn 4. Takes F3 on turn 5."
+  reminder = tab.bounding_box(css(".reminder"))
+  for text in ["6/5 turn 6, gain 3", "7/5 turn 6, gain 3"] {
+    for _ in 0..10 {
+      if not shows_whole(tab, text) { tab.scroll_by(css(".plans"), 0.0, 10.0) }
+    }
+
+    expect shows_whole(tab, text)
+  }
+
+  expect_in_view(tab, width, height)
+  expect tab.bounding_box(css(".reminder")) == reminder
+}
