@@ -1,6 +1,6 @@
 #!/usr/bin/env node
 // On a phone on its side, all that a turn needs is wholly in view, and nothing overlaps, whatever
-// the prompt or the sentence says.
+// the prompt, the sentence or a reminder says.
 import assert from "node:assert/strict";
 import { withPage } from "./support/page.mjs";
 
@@ -18,7 +18,13 @@ const longestWords = {
   ".prompt":
     "Your turn. Duckling will take A3, B3, C4, D3 and E3 unless you cancel the wave. " +
     "This stone can't stop Duckling taking F3, G3, H4, J3 and K3.",
+  ".plan small": "turn 20, gain 60",
 };
+
+async function beginPlan(page, ...answer) {
+  await page.open("friends", []);
+  for (const label of ["Pick B3", "7/4", "Throw", ...answer, "Throw"]) await page.press(label);
+}
 
 async function showCard(page, mode, lines) {
   await page.open(mode, lines);
@@ -32,6 +38,14 @@ const screens = {
   async "a duel with a leaf picked"(page) {
     await page.open({ duel: "duckling" }, []);
     await page.press("Pick B3");
+  },
+  async "a reminder"(page) {
+    await beginPlan(page, "Square 9", "Stride 3");
+    for (const label of ["3/3", "Pick K3"]) await page.press(label);
+  },
+  async "a spoiled reminder"(page) {
+    await beginPlan(page, "Square 2", "Stride 4");
+    await page.press("Pick K3");
   },
   "the longest brief": (page) => page.open({ puzzle: "meet" }, []),
   "a duel's card": (page) => showCard(page, { duel: "duckling" }, quiet),
@@ -59,7 +73,7 @@ function inspect(longestWords) {
     const pond = document.querySelector("canvas").getBoundingClientRect();
     const parts = all(
       ".points, .player, .turn, .tools button, .prompt, canvas, .promise, .controls button, " +
-      ".leaves button, .plans",
+      ".leaves button, .reminder, .plans",
     ).map((element) => [nameOf(element), element.getBoundingClientRect()]);
 
     for (const [i, [name, box]] of parts.entries()) {
@@ -69,7 +83,7 @@ function inspect(longestWords) {
       }
     }
 
-    for (const element of all(".score, .prompt, .promise, .controls button, .result")) {
+    for (const element of all(".score, .prompt, .promise, .controls button, .reminder, .result")) {
       const contents = new Range();
       contents.selectNodeContents(element);
       const spills = !holds(element.getBoundingClientRect(), contents.getBoundingClientRect());
@@ -83,6 +97,15 @@ function inspect(longestWords) {
     if (Math.abs(pond.width / pond.height - 1020 / 588) > 0.01) faults.push("the pond is misshapen");
     if (pond.width < 0.38 * clientWidth && pond.height < 0.6 * clientHeight) {
       faults.push("the pond is tiny");
+    }
+
+    for (const list of all(".plans")) {
+      const fade = parseFloat(getComputedStyle(list).maskImage.match(/[\d.]+px/));
+      const fits = (plan) => plan.offsetHeight <= list.clientHeight - fade;
+      const plans = all(".plans .plan");
+      if (plans.length === 0) faults.push("the picked leaf has no plans to measure");
+      if (!plans.every(fits)) faults.push("there's no room for a whole plan");
+      if (list.scrollWidth > list.clientWidth) faults.push("the plans are cut off at the side");
     }
 
     return JSON.stringify(pond);
