@@ -49,7 +49,8 @@ themselves, under any reminder, which stays put.
 
 A phone on its side is any screen from 568 by 320, or from 750 by 280, up to 932 by 430. There all of
 those are wholly in view and nothing overlaps, whatever the prompt, the sentence or a reminder says. The
-page's title gives way to them. A smaller screen may need scrolling.
+list has room for at least one whole plan, and to leave that, a reminder is beside it on a screen that's
+under 320 high. The page's title gives way to them. A smaller screen may need scrolling.
 
 ## Plans
 

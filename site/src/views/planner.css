@@ -51,4 +51,28 @@ h3 { grid-column: 1 / -1; color: var(--side); font: 600 0.85rem / 1.2 var(--font
 
 @media (568px <= width <= 932px) and (height <= 430px) {
   .leaves button { height: calc(0.8 * var(--button-height)) }
+
+  /* The list always has room for a whole plan, clear of the fade. */
+  .plans { padding-bottom: 0.6rem; mask-image: linear-gradient(to top, transparent, black 0.5rem) }
+  .group .plan { min-height: 2.2rem }
+}
+
+/* To leave that room on a short screen, a reminder is one line high. */
+@media (568px <= width <= 932px) and (height < 390px) {
+  .reminder { padding-block: 1px }
+  .reminder h3 { flex: none }
+
+  .reminder .plan {
+    flex-flow: row wrap;
+    align-content: center;
+    column-gap: 0.4rem;
+    min-height: 2rem;
+    padding: 0.1rem 0.3rem;
+  }
+}
+
+/* On the shortest, it's beside the list. */
+@media (750px <= width <= 932px) and (height < 320px) {
+  .offers { flex-direction: row }
+  .reminder { flex: 0 0 11.5rem; align-content: center }
 }
