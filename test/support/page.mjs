@@ -40,7 +40,8 @@ function pageOf(send, address) {
   // Calls a function in the page.
   async function run(action, ...values) {
     const expression = `(${action})(...${JSON.stringify(values)})`;
-    const reply = await send("Runtime.evaluate", { expression, returnByValue: true });
+    const options = { expression, returnByValue: true, awaitPromise: true };
+    const reply = await send("Runtime.evaluate", options);
     if (reply.exceptionDetails) throw new Error(reply.result.description);
     return reply.result.value;
   }
