@@ -39,15 +39,21 @@ async function look(page) {
   await page.run(keepScreenshot, data);
 }
 
-// The words in these elements that have a contrast of under 4.5 to 1 with what's behind them.
+// The words in view in these elements that have a contrast of under 4.5 to 1 with what's behind them.
 function faintWords(selector) {
-  const words = (element) => [...element.childNodes].filter((node) => node.data?.trim());
-  return [...document.querySelectorAll(selector)].flatMap((element) => words(element).flatMap((text) => {
+  function isFaint(text) {
     const range = new Range();
     range.selectNodeContents(text);
+    const box = range.getBoundingClientRect(), element = text.parentElement;
+    const onTop = document.elementFromPoint(box.x + box.width / 2, box.y + box.height / 2);
     const ink = getComputedStyle(element).color.match(/[\d.]+/g).slice(0, 3).map(Number);
-    return contrast(ink, backgroundOf(range.getBoundingClientRect())) < 4.5 ? [text.data] : [];
-  }));
+    return onTop === element && contrast(ink, backgroundOf(box)) < 4.5;
+  }
+
+  return [...document.querySelectorAll(selector)]
+    .flatMap((element) => [...element.childNodes])
+    .filter((node) => node.nodeType === Node.TEXT_NODE && node.data.trim() && isFaint(node))
+    .map((text) => text.data);
 }
 
 // The buttons among these that stand out from the last one, which isn't chosen.
@@ -87,11 +93,62 @@ async function checkPlansAndStones(page, theme) {
   assert.deepEqual(seen, { faint: [], chosen, stones: [8, 9] }, theme);
 }
 
+const screens = {
+  "a chosen plan": choosePlan,
+  async "a chosen reminder"(page) {
+    await page.open("friends", []);
+    for (const label of ["Pick B3", "7/4", "Throw", "Square 9", "Stride 3", "Throw", "3/3"]) {
+      await page.press(label);
+    }
+  },
+  async "a lost puzzle"(page) {
+    await page.open({ puzzle: "harvest" }, [[1, 3]]);
+    await page.press("Hint");
+  },
+  "a result": (page) => page.open({ puzzle: "harvest" }, [[2, 4], [6, 3], [7, 4]]),
+};
+
+async function pointAt(page, selector) {
+  const place = await page.run((target) => {
+    const { x, y } = document.querySelector(target)?.getBoundingClientRect() ?? { x: 0, y: 0 };
+    return { x: x + 10, y: y + 10 };
+  }, selector);
+  await page.send("Input.dispatchMouseEvent", { type: "mouseMoved", ...place });
+}
+
+// Every word but a disabled button's can be read, with the mouse on a chosen plan or not, and there
+// are as many stones to see as a screen reader is told of.
+async function checkEveryScreen(page, theme) {
+  const faults = [];
+  for (const [screen, show] of Object.entries(screens)) {
+    await show(page);
+    const told = await page.run(() => {
+      return [...document.querySelectorAll(".stones")].map((stones) => parseInt(stones.ariaLabel));
+    });
+
+    for (const [width, height] of [[1280, 1200], [390, 700], [568, 320]]) {
+      await page.resize(width, height, { touch: false });
+      for (const target of [".turn", ".plan[aria-pressed=true]"]) {
+        await pointAt(page, target);
+        await look(page);
+        const faint = await page.run(faintWords, "main :not(:disabled, :disabled *)");
+        const stones = await page.run(countStones);
+        if (faint.length > 0 || stones.join() !== told.join()) {
+          faults.push(`${screen} at ${width} by ${height} has stones ${stones}, and faint: ${faint}`);
+        }
+      }
+    }
+  }
+
+  assert.deepEqual(faults, [], theme);
+}
+
 await withPage(async (page) => {
   for (const theme of ["dark", "light"]) {
     const forced = { name: "forced-colors", value: "active" };
     const features = [forced, { name: "prefers-color-scheme", value: theme }];
     await page.send("Emulation.setEmulatedMedia", { features });
     await checkPlansAndStones(page, theme);
+    await checkEveryScreen(page, theme);
   }
 });
