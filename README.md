@@ -52,6 +52,9 @@ those are wholly in view and nothing overlaps, whatever the prompt, the sentence
 list has room for at least one whole plan, and to leave that, a reminder is beside it on a screen that's
 under 320 high. The page's title gives way to them. A smaller screen may need scrolling.
 
+With forced colors, dark or light, a chosen plan or reminder has the theme's colors for what's selected,
+and each side's stones have its color for text.
+
 ## Plans
 
 On a person's turn, except in a puzzle, you can **pick** a floating leaf by its button. The pond marks

@@ -31,6 +31,12 @@ h3 { grid-column: 1 / -1; color: var(--side); font: 600 0.85rem / 1.2 var(--font
 .reminder .plan { flex: 2 0 6rem }
 .reminder p { color: var(--foreground) }
 
+/* The look gives a pressed button the theme's color for chosen text, which needs its background. */
+@media (forced-colors: active) {
+  .group .plan[aria-pressed="true"] { background: Highlight; color: HighlightText; box-shadow: none }
+  .plan[aria-pressed="true"] small { color: inherit }
+}
+
 /* On a phone the list has a set space, and scrolls in it, so that the pond stays in view. */
 @media (max-width: 600px), (max-height: 500px) {
   .offers { align-self: stretch; contain: size }

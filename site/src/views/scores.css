@@ -32,6 +32,11 @@ h2 { font-size: 1.15rem; font-weight: 400 }
 .stone { width: 9px; border-radius: 60% 50% 55% 45%; background: var(--side) }
 .won { display: flex; flex-wrap: wrap; gap: 2px }
 
+/* Forced colors take away any background that isn't one of the theme's. */
+@media (forced-colors: active) {
+  .stone { background: CanvasText }
+}
+
 @media (max-width: 760px), (max-height: 500px) {
   .won { display: none }
   .score { gap: 0.5rem; height: 2.4rem }
