@@ -214,7 +214,14 @@ proof covers what the page passes to those rules, the browser's storage, or what
 - The words of the list, a reminder, the sentence and the prompt, which rings a pick dims, and when
   badges show.
 - How soon a list appears, which is timed on the built site with the most rings that a duel can have.
-- That a turn fits on a phone, which is measured at 844 by 390, at 390 by 760 and at 390 by 700.
+- That a double click or tap throws only a line that both presses chose, which is tried across each kind
+  of edge between two lines.
+- That "No line can solve it" shows only while it's true, which is tried with each kind of change to the
+  game.
+- That a turn fits on a phone. Upright, that's measured at 390 by 760 and at 390 by 700. On its side, it's
+  measured at 63 sizes, with a prompt and a sentence that name all ten leaves.
+- That the words can be read and the stones counted with forced colors, which is checked in screenshots
+  of Chromium's dark and light themes.
 - Everything on the screen: the painted waves and leaves, the commentary, the mouse, touch and keys,
   saving, and two tabs on one game. The forecast's table is read back whole with a leaf won, with a
   line chosen, and after that line is thrown. Games are played to a win for each side, and to a draw,
