@@ -97,11 +97,7 @@ pub fn undo() {
 }
 
 pub fn hint() {
-  if @record.hint() is some(throw) {
-    aim.choose(throw)
-  } else {
-    @is_dead_end = true
-  }
+  if @record.hint() is some(throw) { aim.choose(throw) } else { @is_dead_end = true }
 }
 
 // Takes up any save of another tab's that this one has missed, and says whether there was one.
