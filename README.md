@@ -45,7 +45,8 @@ under way. **Learn with a puzzle** doesn't, so it's offered only while the game 
 
 On a phone, upright or on its side, the whole pond, the controls, the sentence and the leaves to pick
 are on the screen together, upright down to 390 by 700. The plans are beside the pond, and scroll by
-themselves, under any reminder, which stays put.
+themselves, under any reminder, which stays put. The slider may be too far from the pond to watch both
+at once.
 
 A phone on its side is any screen from 568 by 320, or from 750 by 280, up to 932 by 430. There all of
 those are wholly in view and nothing overlaps, whatever the prompt, the sentence or a reminder says. The
