@@ -27,16 +27,3 @@
 .history li { display: flex; margin: 0 0 0.3rem }
 .history li:nth-child(-n + 2) { color: var(--foreground) }
 .history strong { flex: none; width: 1.6rem; color: var(--side) }
-
-@media (max-width: 600px), (max-height: 500px) {
-  .prompt, .promise { min-height: 2lh; font-size: 0.85rem; line-height: 1.15 }
-  .promise { font-size: 0.8rem }
-}
-
-@media (width < 568px), (width <= 600px) and (height > 430px) {
-  .prompt { min-height: 3lh }
-}
-
-@media (568px <= width <= 932px) and (height <= 430px) {
-  .promise { font-size: 0.75rem }
-}

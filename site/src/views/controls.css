@@ -38,19 +38,3 @@ svg {
   stroke-width: 0.5;
   stroke-linecap: round;
 }
-
-@media (max-width: 600px), (max-height: 500px) {
-  .controls { gap: 0.4rem }
-  legend { position: absolute; clip-path: inset(50%) }
-}
-
-@media (max-height: 500px) {
-  button { height: 2.3rem }
-}
-
-@media (568px <= width <= 932px) and (height <= 430px) {
-  .controls { gap: 0.25rem }
-  .strides { flex-basis: 12rem }
-  button { height: var(--button-height); min-height: 0 }
-  svg { width: 2.3rem }
-}

@@ -14,7 +14,3 @@
 
 .choice strong { display: flex; flex-wrap: wrap; align-items: center; justify-content: space-between }
 .choice small { color: var(--muted-foreground); font-weight: 400 }
-
-@media (min-width: 601px) {
-  .puzzles { grid-template-columns: repeat(3, 1fr) }
-}

@@ -36,49 +36,3 @@ h3 { grid-column: 1 / -1; color: var(--side); font: 600 0.85rem / 1.2 var(--font
   .group .plan[aria-pressed="true"] { background: Highlight; color: HighlightText; box-shadow: none }
   .plan[aria-pressed="true"] small { color: inherit }
 }
-
-/* On a phone the list has a set space, and scrolls in it, so that the pond stays in view. */
-@media (max-width: 600px), (max-height: 500px) {
-  .offers { align-self: stretch; contain: size }
-
-  .plans {
-    flex: 1;
-    min-height: 0;
-    padding: 0.35rem 0.35rem 1.25rem;
-    overflow-y: auto;
-    overscroll-behavior: contain;
-    mask-image: linear-gradient(to top, transparent, black 1.5rem);
-    border-radius: 12px;
-    background: var(--card);
-  }
-
-  p { font-size: 0.75rem }
-}
-
-@media (568px <= width <= 932px) and (height <= 430px) {
-  .leaves button { height: calc(0.8 * var(--button-height)) }
-
-  /* The list always has room for a whole plan, clear of the fade. */
-  .plans { padding-bottom: 0.6rem; mask-image: linear-gradient(to top, transparent, black 0.5rem) }
-  .group .plan { min-height: 2.2rem }
-}
-
-/* To leave that room on a short screen, a reminder is one line high. */
-@media (568px <= width <= 932px) and (height < 390px) {
-  .reminder { padding-block: 1px }
-  .reminder h3 { flex: none }
-
-  .reminder .plan {
-    flex-flow: row wrap;
-    align-content: center;
-    column-gap: 0.4rem;
-    min-height: 2rem;
-    padding: 0.1rem 0.3rem;
-  }
-}
-
-/* On the shortest, it's beside the list. */
-@media (750px <= width <= 932px) and (height < 320px) {
-  .offers { flex-direction: row }
-  .reminder { flex: 0 0 11.5rem; align-content: center }
-}

@@ -16,13 +16,6 @@
 h2 { color: var(--side); font: italic 2.2rem var(--font-heading) }
 .row { justify-content: center }
 
-@container stage (height < 14rem) {
-  .result { gap: 0.4rem; max-width: 100%; padding: 0.5rem }
-  h2 { font-size: 1.5rem }
-  .row { --gap: 0.25rem }
-  button { padding-inline: 0.5rem; font-size: 0.8rem }
-}
-
 @media (prefers-reduced-motion: no-preference) {
   .result { animation: surface 0.5s ease-out }
 }

@@ -36,18 +36,3 @@ h2 { font-size: 1.15rem; font-weight: 400 }
 @media (forced-colors: active) {
   .stone { background: CanvasText }
 }
-
-@media (max-width: 760px), (max-height: 500px) {
-  .won { display: none }
-  .score { gap: 0.5rem; height: 2.4rem }
-  .points { width: 2.4rem; font-size: 1.1rem }
-  .stone { width: 5px }
-}
-
-@container pondside (width < 20rem) {
-  .scores, .score { gap: 0.25rem }
-  .points { width: 1.8rem; font-size: 0.9rem }
-  .turn, h2 { font-size: 0.85rem }
-  .stones { gap: 1px }
-  .stone { width: 4px }
-}
