@@ -1,28 +1,5 @@
-import json
 import test_tabs { BrowserTab, TestColor, css, open_blank_tab, wait }
-import ./rules/record { Mode, Record }
-import ./rules/stones { Throw }
-
-// B3 is at column 4 of row 2. Gold's first stone starts two rings four cells from it, Violet's
-// stays far off, and Gold's second starts a ring two cells from it.
-pub const gold_about_to_win_b = `{"mode": "friends", "seed": 1, "throws": [{"row": 6, "stride": 3}, {"row": 8, "stride": 3}, {"row": 0, "stride": 3}]}`
-
-// What's saved for a game on the deal of seed 1, after these rows and strides have been thrown.
-pub fn saved_game(mode: Mode, lines: [(Int, Int)]) -> Text {
-  json.encode(Record { mode, seed: 1, throws: lines.map(((row, stride)) => Throw { row, stride }) })
-}
-
-// Reads throws as a player writes them, such as "7/3 9/3", with the squares counted from 1.
-pub fn throws_of(written: Str) -> List<Throw> {
-  written.words().list().map(line => Throw { row: line[0] - '1', stride: line[2] - '0' })
-}
-
-// A game for two on the deal of seed 1, after those throws.
-pub fn friends_after(written: Str) -> Record {
-  Record { mode: :friends, seed: 1, throws: throws_of(written) }
-}
-
-pub fn open_after(written: Str) -> BrowserTab { open_game(json.encode(friends_after(written))) }
+import ./helpers/games { throw_of }
 
 // Opens the page with a saved game, and with few frames so that waiting is cheap.
 pub fn open_game(saved: Str) -> BrowserTab {
@@ -106,23 +83,27 @@ pub fn painted_row(tab: BrowserTab, row: Int) -> Text {
   symbols
 }
 
-pub fn choose_line(tab: BrowserTab, square: Int, stride: Int) {
-  tab.click("Square {square}")
-  tab.click("Stride {stride}")
+pub fn choose_line(tab: BrowserTab, line: Str) {
+  throw = throw_of(line)
+  tab.click("Square {throw.row + 1}")
+  tab.click("Stride {throw.stride}")
 }
 
-pub fn start_throw(tab: BrowserTab, square: Int, stride: Int) {
-  choose_line(tab, square, stride)
+pub fn start_throw(tab: BrowserTab, line: Str) {
+  choose_line(tab, line)
   tab.click("Throw")
 }
 
 // Throws, and waits for all that follows.
-pub fn play(tab: BrowserTab, square: Int, stride: Int) {
-  start_throw(tab, square, stride)
+pub fn play(tab: BrowserTab, line: Str) {
+  start_throw(tab, line)
   wait(10s)
 }
 
-pub fn pressed(tab: BrowserTab) -> List<Text> { tab.texts(css(".controls [aria-pressed=true]")) }
+// The line whose buttons are pressed. With no square chosen, it's just the stride.
+pub fn chosen_line(tab: BrowserTab) -> Text {
+  tab.texts(css(".controls [aria-pressed=true]")).join("/")
+}
 
 pub fn start_game(tab: BrowserTab, title: Str) {
   tab.click("New game")

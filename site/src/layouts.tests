@@ -1,6 +1,7 @@
 // Which layout a screen gets.
-import test_tabs { BoundingBox, BrowserTab, css, wait }
-import ./helpers { open_on_phone, saved_game }
+import test_tabs { BoundingBox, BrowserTab, TestColor, css, wait }
+import ./helpers { color_near, open_on_phone }
+import ./helpers/games { saved_game }
 
 with test_tabs
 
@@ -19,7 +20,7 @@ fn expect_side_by_side(tab: BrowserTab, width: Int, height: Int) {
 }
 
 test "a tablet has the pond, with Gold's bank on the left, over the controls and then the plans" {
-  tab = open_on_phone(saved_game(:friends, []), 768, 1024)
+  tab = open_on_phone(saved_game(:friends), 768, 1024)
   (pond, controls) = (box_of(tab, "canvas"), box_of(tab, ".controls"))
   expect pond.width.round() == 749.0 and pond.width > pond.height
   expect is_under(controls, pond) and is_under(box_of(tab, ".planner"), controls)
@@ -27,18 +28,17 @@ test "a tablet has the pond, with Gold's bank on the left, over the controls and
   // A chosen square is filled with its side's color.
   tab.tap("Square 1")
   wait(500ms)
-  expect helpers.color_near(tab, -1, 0, across: -6.0, down: 15.0)
-    is test_tabs.TestColor { r: 255, g: 201, b: 92, .. }
+  expect color_near(tab, -1, 0, across: -6.0, down: 15.0) is TestColor { r: 255, g: 201, b: 92, .. }
 }
 
 test "a low window has the pond on the left, and all that's pressed on the right" {
-  tab = open_on_phone(saved_game(:friends, []), 1000, 480)
+  tab = open_on_phone(saved_game(:friends), 1000, 480)
   expect box_of(tab, "canvas").width.round() == 649.0
   expect_side_by_side(tab, 1000, 480)
 }
 
 test "a phone that's 600 wide is on its side up to 430 high, and upright from 431" {
-  tab = open_on_phone(saved_game(:friends, []), 600, 430)
+  tab = open_on_phone(saved_game(:friends), 600, 430)
   expect_side_by_side(tab, 600, 430)
   tab.resize(600, 431)
   pond = box_of(tab, "canvas")

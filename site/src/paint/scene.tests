@@ -1,8 +1,8 @@
-import ../helpers { friends_after }
+import ../helpers/games { b_is_threatened, record_of }
 
 // Gold's rings are round (2, 6), (4, 6), (2, 0) and (4, 0), and Violet's round (11, 8) and (9, 8).
 fn dimmed_for(cell: Cell, ahead: Int) -> List<(Int, Int)> {
-  pond = friends_after("7/3 9/3 1/3").game().pond
+  pond = record_of(:friends, b_is_threatened).game().pond
   scene = Scene { pond: pond.after(ahead), pick: Pick { cell, turn: pond.turn } }
   scene.pond.rings
     .filter(ring => scene.dims(ring))

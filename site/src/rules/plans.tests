@@ -1,11 +1,11 @@
-import ../helpers { friends_after }
+import ../helpers/games { quiet_game, record_of }
 import ./effects { unstoppable }
 import ./model
 import ./record { Record }
 import ./rivals { Rival }
 
 fn plans_after(thrown: Str, name: Str) -> Plans {
-  game = friends_after(thrown).game()
+  game = record_of(:friends, thrown).game()
   leaf = game.pond.leaves.find_where(it => it.label() == name) else panic("there's no such leaf")
   plans_for(game, game.thrower() else panic("the game is over"), leaf)
 }
@@ -64,7 +64,7 @@ test "a leaf that's already due is taken by the lines that get it sooner" {
 }
 
 test "a two-stone plan may use the last two stones, and needs them both" {
-  quiet = "7/3 9/3" + " 1/3 9/3".repeat(7)
+  quiet = quiet_game(16)
   two_stone = listed(plans_after(quiet, "D3").two_stone)
   expect two_stone.size == 8 and two_stone[0] == "3/4 then 5/5, turn 22 (15)"
   expect plans_after("{quiet} 4/3 5/5", "D3").is_empty()

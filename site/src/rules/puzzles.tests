@@ -1,3 +1,4 @@
+import ../helpers/games { throw_of }
 import ./pond { Capture, Leaf }
 
 test "every puzzle can be solved, but not by most first throws" {
@@ -50,11 +51,11 @@ fn tally(game: Game) -> (Int, Int) {
 }
 
 test "a throw that falls a leaf short, or lets the rival have one, doesn't solve it" {
-  solved = ending(:tables, Throw { row: 3, stride: 5 })
+  solved = ending(:tables, throw_of("4/5"))
   expect tally(solved) == (2, 0) and Puzzle.tables.is_solved(solved)
-  short = ending(:tables, Throw { row: 0, stride: 4 })
+  short = ending(:tables, throw_of("1/4"))
   expect tally(short) == (1, 0) and not Puzzle.tables.is_solved(short)
-  shared = ending(:tables, Throw { row: 1, stride: 4 })
+  shared = ending(:tables, throw_of("2/4"))
   expect tally(shared) == (2, 1) and not Puzzle.tables.is_solved(shared)
 }
 

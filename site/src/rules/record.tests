@@ -1,3 +1,4 @@
+import ../helpers/games { quiet_game, record_of, throw_of }
 import ./forecast { forecast }
 import ./model
 import ./stones
@@ -29,14 +30,11 @@ test "undoing a throw gives back the game before it" (seed: Int, throws: [Throw;
 }
 
 test "a duel counts as won only once it's over, and only by the side that's ahead" {
-  // Gold takes one leaf on turn 4, and after that neither side lifts anything.
-  rows: List<Int> = [6, 8] + [0, 8].repeat(9)
-  throws = rows.map(row => Throw { row, stride: 3 })
-  won = Record { mode: :duel(:otter), seed: 1, throws }
-  expect won.is_won() and not Record { ..won, throws: throws[..6] }.is_won()
+  won = record_of(:duel(:otter), quiet_game(20))
+  expect won.is_won() and not record_of(:duel(:otter), quiet_game(6)).is_won()
 
-  var lost = Record { ..won, throws: [] }
-  for _ in 0..10 { lost = lost.with_throw(Throw { row: 0, stride: 3 }) }
+  var lost = record_of(:duel(:otter))
+  for _ in 0..10 { lost = lost.with_throw(throw_of("1/3")) }
   expect lost.game().is_over() and lost.game().leader() == :violet and not lost.is_won()
 }
 

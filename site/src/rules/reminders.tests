@@ -1,42 +1,42 @@
-import ../helpers { friends_after, throws_of }
+import ../helpers/games { record_of, throw_of }
 import ./model
 import ./rivals { Rival }
 import ./stones { all_throws }
 
-fn line(written: Str) -> Throw { throws_of(written)[0] }
-
 fn leaf_named(label: Str) -> Leaf {
-  friends_after("").game().pond.leaves.first_where(it => it.label() == label)
+  record_of(:friends).game().pond.leaves.first_where(it => it.label() == label)
     else panic("there's no such leaf")
 }
 
 fn made(before: Str, label: Str, first: Str) -> Reminder {
-  reminder_of(friends_after(before), leaf_named(label), line(first)) else panic("there's no plan")
+  reminder_of(record_of(:friends, before), leaf_named(label), throw_of(first))
+    else panic("there's no plan")
 }
 
 // The turn and the gain that a reminder offers after these throws.
 fn offer(reminder: Reminder, thrown: Str) -> (Int, Int)? {
-  plan = try reminder.plan(friends_after(thrown).game())
+  plan = try reminder.plan(record_of(:friends, thrown).game())
   expect plan.first == reminder.line and plan.second is none
   (plan.turn else panic("a reminder is never a save"), plan.gain)
 }
 
 test "a throw is remembered only if it begins one of the picked leaf's two-stone plans" {
-  expect made("", "B3", "7/4").line == line("3/3") and made("", "B3", "9/5").line == line("7/3")
-  expect reminder_of(friends_after(""), leaf_named("B3"), line("1/5")) is none
-  expect reminder_of(friends_after(""), leaf_named("C4"), line("8/4")) is none
+  expect made("", "B3", "7/4").line == throw_of("3/3")
+    and made("", "B3", "9/5").line == throw_of("7/3")
+  expect reminder_of(record_of(:friends), leaf_named("B3"), throw_of("1/5")) is none
+  expect reminder_of(record_of(:friends), leaf_named("C4"), throw_of("8/4")) is none
 
   // This line takes K3 by itself, and the next only saves B3.
-  expect reminder_of(friends_after("9/5 9/3 1/5"), leaf_named("K3"), line("6/3")) is none
-  expect reminder_of(friends_after("7/3 9/3 1/3"), leaf_named("B3"), line("2/5")) is none
+  expect reminder_of(record_of(:friends, "9/5 9/3 1/5"), leaf_named("K3"), throw_of("6/3")) is none
+  expect reminder_of(record_of(:friends, "7/3 9/3 1/3"), leaf_named("B3"), throw_of("2/5")) is none
 }
 
 test "a reminder is due on its side's next turn, in its own game, and nowhere else" {
   reminder = made("", "B3", "7/4")
-  due = friends_after("7/4 9/3")
-  expect reminder.is_due(due) and reminder.is_due(friends_after("7/4 1/5"))
+  due = record_of(:friends, "7/4 9/3")
+  expect reminder.is_due(due) and reminder.is_due(record_of(:friends, "7/4 1/5"))
   expect not reminder.is_due(
-    friends_after(each("", "7/4", "7/4 9/3 3/3", "7/4 9/3 1/3 9/3", "8/4 9/3"))
+    record_of(:friends, each("", "7/4", "7/4 9/3 3/3", "7/4 9/3 1/3 9/3", "8/4 9/3"))
   )
   expect not reminder.is_due(Record { ..due, seed: 2 })
   expect not reminder.is_due(Record { ..due, mode: :duel(:duckling) })
@@ -44,9 +44,11 @@ test "a reminder is due on its side's next turn, in its own game, and nowhere el
 
 test "a throw replaces its own side's reminder, and leaves the other's" {
   (gold, violet) = (made("", "B3", "7/4"), made("7/4", "K3", "9/3"))
-  expect after_throw([], friends_after(""), none, line("7/4")).is_empty()
-  expect after_throw([gold], friends_after("7/4"), leaf_named("K3"), line("9/3")) == [gold, violet]
-  expect after_throw([gold, violet], friends_after("7/4 9/3"), none, line("1/5")) == [violet]
+  expect after_throw([], record_of(:friends), none, throw_of("7/4")).is_empty()
+  expect after_throw([gold], record_of(:friends, "7/4"), leaf_named("K3"), throw_of("9/3"))
+    == [gold, violet]
+  expect after_throw([gold, violet], record_of(:friends, "7/4 9/3"), none, throw_of("1/5"))
+    == [violet]
 }
 
 test "a reminder's turn and gain are those after the other side's throw" {

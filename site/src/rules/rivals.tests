@@ -1,3 +1,4 @@
+import ../helpers/games { record_of }
 import ./deal
 import ./grid { Cell }
 import ./pond { Leaf }
@@ -121,26 +122,27 @@ test "in a duel, a rival answers a meeting with the line that the water shows to
   expect cancelled >= 3
 }
 
-// A duel in which these throws have been made. Each is written as its square and then its stride.
-fn duel_after(rival: Rival, seed: Int, lines: [Int]) -> Record {
-  throws = lines.map(line => Throw { row: line / 10 - 1, stride: line % 10 })
-  Record { mode: :duel(rival), seed, throws }
-}
-
 test "a rival whose last stone can win the duel doesn't settle for a draw" {
   duel = each(
-    duel_after(:otter, 312, [
-      65, 45, 65, 74, 75, 25, 65, 45, 35, 34, 34, 43, 75, 54, 14, 25, 35, 45, 54,
-    ]),
-    duel_after(:heron, 217, [
-      65, 65, 65, 25, 35, 35, 65, 64, 35, 25, 33, 25, 95, 84, 55, 65, 45, 25, 75,
-    ]),
+    record_of(
+      :duel(:otter),
+      "6/5 4/5 6/5 7/4 7/5 2/5 6/5 4/5 3/5 3/4 3/4 4/3 7/5 5/4 1/4 2/5 3/5 4/5 5/4",
+      seed: 312,
+    ),
+    record_of(
+      :duel(:heron),
+      "6/5 6/5 6/5 2/5 3/5 3/5 6/5 6/4 3/5 2/5 3/3 2/5 9/5 8/4 5/5 6/5 4/5 2/5 7/5",
+      seed: 217,
+    ),
   )
   expect duel.answered().game().leader() == :violet
 }
 
 test "the hint for your last stone wins the duel, if a line is sure to" {
-  duel =
-    duel_after(:heron, 78, [55, 65, 75, 64, 54, 45, 55, 55, 85, 34, 45, 64, 55, 55, 33, 35, 23, 55])
+  duel = record_of(
+    :duel(:heron),
+    "5/5 6/5 7/5 6/4 5/4 4/5 5/5 5/5 8/5 3/4 4/5 6/4 5/5 5/5 3/3 3/5 2/3 5/5",
+    seed: 78,
+  )
   expect duel.hint() is some(line) and duel.with_throw(line).is_won()
 }

@@ -1,10 +1,11 @@
 import test_tabs { BrowserTab, css, wait }
-import ../helpers { open_game, pressed }
+import ../helpers { chosen_line, color_near, open_game, point_at_cell }
+import ../helpers/games { b_is_threatened, saved_game }
 
 with test_tabs
 
 fn open_on_phone() -> BrowserTab {
-  tab = open_game(`{"mode": {"puzzle": "meet"}, "seed": 1}`)
+  tab = open_game(saved_game(:puzzle(:meet)))
   tab.resize(390, 760)
   wait(500ms)
   tab
@@ -22,7 +23,7 @@ test "on a phone the pond stands upright, and fits with its controls" {
   tab.finger_down(css("canvas"), x, y)
   tab.finger_up()
   wait(500ms)
-  expect pressed(tab) == ["9", "5"] and tab.color_at(css("canvas"), x, y).r == 255
+  expect chosen_line(tab) == "9/5" and tab.color_at(css("canvas"), x, y).r == 255
 
   tab.tap("Square 9")
   expect tab.is_disabled("Throw") and tab.is_visible("if nobody throws again")
@@ -36,26 +37,26 @@ test "a touch that's interrupted chooses nothing" {
 }
 
 test "a tap chooses a line, and the mouse can then pass over the pond without moving it" {
-  tab = open_game(`{"mode": "friends", "seed": 1}`)
+  tab = open_game(saved_game(:friends))
   tab.tap(css("canvas"))
-  chosen = pressed(tab)
-  helpers.point_at_cell(tab, 13, 0)
-  expect tab.is_enabled("Throw") and pressed(tab) == chosen
+  chosen = chosen_line(tab)
+  point_at_cell(tab, 13, 0)
+  expect tab.is_enabled("Throw") and chosen_line(tab) == chosen
 }
 
 test "a drag ends even if it's let go off the pond" {
-  tab = open_game(`{"mode": "friends", "seed": 1}`)
-  helpers.point_at_cell(tab, 4, 4)
+  tab = open_game(saved_game(:friends))
+  point_at_cell(tab, 4, 4)
   tab.pointer_down()
-  helpers.point_at_cell(tab, 4, -2)
+  point_at_cell(tab, 4, -2)
   tab.pointer_up()
-  helpers.point_at_cell(tab, 13, 8)
-  expect pressed(tab) == ["1", "3"]
+  point_at_cell(tab, 13, 8)
+  expect chosen_line(tab) == "1/3"
 }
 
 // The pick's mark has a white corner here.
 fn is_marked(tab: BrowserTab, column: Int, row: Int) -> Bool {
-  helpers.color_near(tab, column, row, across: 44.0, down: 44.0).r > 200
+  color_near(tab, column, row, across: 44.0, down: 44.0).r > 200
 }
 
 // Whether the line of each of the six rings is bright, in the order in which they were started.
@@ -68,35 +69,35 @@ fn lit_rings(tab: BrowserTab) -> List<Bool> {
   ].map(((column, row, radius, angle)) => {
     (across, down) = (60.0 * F64(radius) * angle.cos(), 60.0 * F64(radius) * angle.sin())
     [-1.0, 0.0, 1.0].any(off => {
-      helpers.color_near(tab, column, row, across: across + off, down: down + off).r > 100
+      color_near(tab, column, row, across: across + off, down: down + off).r > 100
     })
   })
 }
 
 test "the pond marks the picked leaf, and dims the rings that won't reach it" {
   set_time_limit(120s)
-  tab = open_game(helpers.gold_about_to_win_b)
+  tab = open_game(saved_game(:friends, b_is_threatened))
   tab.click("Pick B3")
   expect lit_rings(tab) == [true, true, false, false, true, true]
   expect is_marked(tab, 4, 2) and not is_marked(tab, 11, 2)
 
   // The beads go with their rings.
-  expect helpers.color_near(tab, 5, 0).r > 120 and helpers.color_near(tab, 10, 6).r < 100
+  expect color_near(tab, 5, 0).r > 120 and color_near(tab, 10, 6).r < 100
 
   tab.press("escape")
   expect lit_rings(tab) == [true].repeat(6) and not is_marked(tab, 4, 2)
-  expect helpers.color_near(tab, 10, 6).r > 120
+  expect color_near(tab, 10, 6).r > 120
 }
 
 test "a figure that's looked at has the rings to itself, and the pick then has them back" {
   set_time_limit(120s)
-  tab = open_game(helpers.gold_about_to_win_b)
+  tab = open_game(saved_game(:friends, b_is_threatened))
   tab.click("Pick B3")
 
   // On turn 4, J has Violet's ring round (11, 8), which passes through (11, 5).
   tab.hover(css("tbody tr:nth-child(9) > :nth-child(2) .wave"))
   wait(1s)
-  expect helpers.color_near(tab, 11, 5).r > 100 and helpers.color_near(tab, 6, 0).r < 100
+  expect color_near(tab, 11, 5).r > 100 and color_near(tab, 6, 0).r < 100
   tab.hover(css("h1"))
   expect lit_rings(tab) == [true, true, false, false, true, true]
 }

@@ -1,20 +1,21 @@
-import test_tabs { BrowserTab, css, wait }
-import ../helpers { badge_of, open_game, painted_row, play, point_at_cell }
+import test_tabs { BrowserTab, TestColor, css, open_blank_tab, role, wait }
+import ../helpers {
+  badge_of, choose_line, chosen_line, color_near, open_game, painted_row, play, point_at_cell,
+  start_throw,
+}
+import ../helpers/games { b_is_threatened, b_is_won, saved_game, throws_of }
 import ../rules/deal
 import ../rules/forecast { Swell }
 import ../rules/model
-import ../rules/stones { Throw }
 
 with test_tabs
 
-// Seed 1 has A at (2, 6), B (4, 2), C (4, 4), D (4, 8), E (6, 7), F (7, 1), G (9, 0), H (9, 4),
-// J (9, 6) and K (11, 2). The figures below were worked out by hand from those.
+// The figures below were worked out by hand from the leaves' places, which helpers/games.tests
+// gives.
 
 test "the table has the net wave under every leaf, on every turn" {
   // Gold's rings are round (2, 4) and (4, 4) with radius 2, and Violet's round (9, 4) and (11, 4).
-  tab = open_game(
-    `{"mode": "friends", "seed": 1, "throws": [{"row": 4, "stride": 3}, {"row": 4, "stride": 3}]}`
-  )
+  tab = open_game(saved_game(:friends, "5/3 5/3"))
   expect tab.texts(css("thead tr")) == ["Turn 3 4 5 6 7 8"]
   expect tab.texts(css("tbody tr")) == [
     "A3 +1 · · · · ·",
@@ -55,9 +56,7 @@ fn marked_table(tab: BrowserTab) -> List<Text> {
 
 // Gold has won B, and has meetings due at H and K. The tables for this position come from a
 // separate calculation by the README's rules, and weren't copied from the page.
-fn open_on_turn_8() -> BrowserTab {
-  open_game(helpers.saved_game(:friends, [(6, 3), (8, 3), (0, 3), (8, 3), (8, 5), (6, 5), (4, 5)]))
-}
+fn open_on_turn_8() -> BrowserTab { open_game(saved_game(:friends, b_is_won)) }
 
 test "a leaf that's been won has no row, and each of the others keeps its own figures" {
   tab = open_on_turn_8()
@@ -78,8 +77,7 @@ test "a leaf that's been won has no row, and each of the others keeps its own fi
 
 test "with a line chosen, the table outlines just what it changes, and the throw makes it so" {
   tab = open_on_turn_8()
-  tab.click("Square 6")
-  tab.click("Stride 5")
+  choose_line(tab, "6/5")
   expect tab.texts(css("thead tr")) == ["Turn 8 9 10 11 12 13"]
   expect marked_table(tab) == [
     "A3 [0] [0] [0] · +1 ·",
@@ -118,7 +116,7 @@ test "with a line chosen, the table outlines just what it changes, and the throw
 }
 
 test "a line under the mouse shows what it would cancel, until the mouse leaves" {
-  tab = open_game(helpers.gold_about_to_win_b)
+  tab = open_game(saved_game(:friends, b_is_threatened))
   expect tab.texts(css(".meetings li")) == ["Turn 4 Gold takes B3"]
   expect tab.texts(css(".lifts")) == ["+3"]
 
@@ -133,16 +131,15 @@ test "a line under the mouse shows what it would cancel, until the mouse leaves"
 }
 
 test "a leaf with a meeting has a halo in its winner's color" {
-  tab = open_game(helpers.gold_about_to_win_b)
+  tab = open_game(saved_game(:friends, b_is_threatened))
   wait(500ms)
-  expect helpers.color_near(tab, 4, 2, down: 36.0)
-    is test_tabs.TestColor { r: 255, g: 201, b: 92, .. }
-  expect helpers.color_near(tab, 11, 2, down: 36.0).r < 100
+  expect color_near(tab, 4, 2, down: 36.0) is TestColor { r: 255, g: 201, b: 92, .. }
+  expect color_near(tab, 11, 2, down: 36.0).r < 100
 }
 
 test "looking ahead paints the rings where they will be, and a throw goes back to the present" {
   set_time_limit(120s)
-  tab = open_game(`{"mode": "friends", "seed": 1, "throws": [{"row": 0, "stride": 3}]}`)
+  tab = open_game(saved_game(:friends, "1/3"))
   tab.type("Look ahead", "2")
   wait(1s)
   expect painted_row(tab, 0) == ".g...g.g.L...."
@@ -152,7 +149,7 @@ test "looking ahead paints the rings where they will be, and a throw goes back t
   wait(1s)
   expect painted_row(tab, 0) == ".........L...."
 
-  play(tab, 1, 3)
+  play(tab, "1/3")
   expect tab.value("Look ahead") == "0" and painted_row(tab, 0) == "g.g.g.g.vLv.v."
 }
 
@@ -161,7 +158,7 @@ test "a leaf has a badge, in its wave's color, only while a turn plays or you lo
 
   // One of Violet's rings is passing under J now, another will on turn 4, and one of Gold's on
   // turn 5.
-  tab = open_game(helpers.gold_about_to_win_b)
+  tab = open_game(saved_game(:friends, b_is_threatened))
   wait(500ms)
   expect badge_of(tab, 9, 6) == "."
 
@@ -175,7 +172,7 @@ test "a leaf has a badge, in its wave's color, only while a turn plays or you lo
   wait(1s)
   expect badge_of(tab, 9, 6) == "g"
 
-  helpers.start_throw(tab, 1, 5)
+  start_throw(tab, "1/5")
   wait(1s)
   expect badge_of(tab, 9, 6) == "v"
   wait(5s)
@@ -183,27 +180,26 @@ test "a leaf has a badge, in its wave's color, only while a turn plays or you lo
 }
 
 test "pointing at a figure lights the rings that make it, and dims the rest" {
-  tab = open_game(helpers.gold_about_to_win_b)
+  tab = open_game(saved_game(:friends, b_is_threatened))
   tab.hover(css(".lifts"))
   wait(1s)
   expect tab.is_visible("3 gold rings and 0 violet")
 
   // The ring round (4, 0) passes through both B and (6, 0). The one through (11, 5) misses B.
-  expect helpers.color_near(tab, 6, 0).r > 150 and helpers.color_near(tab, 11, 5).r < 100
+  expect color_near(tab, 6, 0).r > 150 and color_near(tab, 11, 5).r < 100
 }
 
 test "a stone is in the forecast from the moment that it's thrown" {
-  tab = open_game(helpers.gold_about_to_win_b)
+  tab = open_game(saved_game(:friends, b_is_threatened))
   expect tab.texts(css(".meetings li")).has("Turn 4 Gold takes B3")
-  helpers.start_throw(tab, 3, 4)
+  start_throw(tab, "3/4")
   expect tab.is_visible("Turn 4") and not tab.texts(css(".meetings li")).has("Turn 4 Gold takes B3")
 }
 
 test "the pond comes back to the present when the figure under the mouse loses its row" {
   // Gold takes K, whose row is the last, on this turn.
-  lines = [(6, 3), (8, 3), (0, 3), (8, 3), (8, 5), (6, 5), (4, 5), (5, 5), (0, 3)]
-  tab = open_game(helpers.saved_game(:friends, lines))
-  helpers.start_throw(tab, 9, 3)
+  tab = open_game(saved_game(:friends, "{b_is_won} 6/5 1/3"))
+  start_throw(tab, "9/3")
   tab.hover(css("tbody tr:last-child > :last-child .wave"))
   wait(5s)
   tab.hover(css("h1"))
@@ -223,14 +219,14 @@ test "however the game moves on under a figure, the slider has the pond once the
   set_time_limit(120s)
 
   // The hint's line takes the puzzle's only leaf, which empties the table.
-  tab = open_game(helpers.saved_game(:puzzle(:meet), []))
+  tab = open_game(saved_game(:puzzle(:meet)))
   tab.click("Hint")
   tab.click("Throw")
   tab.hover(css("tbody tr > :last-child .wave"))
   match each("leaf taken", "undone", "another tab") {
     "leaf taken" => wait(8s)
     "undone" => tab.press("u")
-    else => tab.store(:local, "game", helpers.gold_about_to_win_b)
+    else => tab.store(:local, "game", saved_game(:friends, b_is_threatened))
   }
 
   tab.hover(css("h1"))
@@ -248,7 +244,7 @@ test "the keyboard can find out which rings make a figure" {
   wait(1s)
 
   // On turn 8, A has Gold's rings round (2, 0) and (4, 0), and Violet's round (5, 6).
-  expect tab.texts(test_tabs.role(:tooltip)) == ["2 gold rings and 1 violet"] and shows_future(tab)
+  expect tab.texts(role(:tooltip)) == ["2 gold rings and 1 violet"] and shows_future(tab)
 }
 
 test "the arrows reach every figure, and leave the line alone" {
@@ -270,15 +266,15 @@ test "the arrows reach every figure, and leave the line alone" {
   // The whole table is one stop for Tab.
   tab.press("tab")
   expect tab.is_focused("Look ahead") and not shows_future(tab)
-  expect helpers.pressed(tab) == ["6", "4"]
+  expect chosen_line(tab) == "6/4"
 }
 
 test "a click on a figure leaves the arrows to aim, and the pond in the present" {
-  tab = open_game(helpers.gold_about_to_win_b)
+  tab = open_game(saved_game(:friends, b_is_threatened))
   tab.click(css(".lifts"))
   tab.hover(css("h1"))
   tab.press("down")
-  expect helpers.pressed(tab) == ["5", "4"] and not shows_future(tab)
+  expect chosen_line(tab) == "5/4" and not shows_future(tab)
 }
 
 // The figure in a leaf's row, for a turn that's this far ahead.
@@ -286,8 +282,8 @@ fn figure(row: Int, ahead: Int) -> Text {
   css("tbody tr:nth-child({row}) > :nth-child({ahead + 1}) .wave")
 }
 
-fn open_on_touch_screen(saved: Str = helpers.gold_about_to_win_b) -> BrowserTab {
-  tab = test_tabs.open_blank_tab()
+fn open_on_touch_screen(saved: Str = saved_game(:friends, b_is_threatened)) -> BrowserTab {
+  tab = open_blank_tab()
   tab.add_touch_screen()
   tab.store(:local, "game", saved)
   tab.visit("/")
@@ -296,7 +292,7 @@ fn open_on_touch_screen(saved: Str = helpers.gold_about_to_win_b) -> BrowserTab 
 }
 
 // Every count of rings that the page shows.
-fn counts(tab: BrowserTab) -> List<Text> { tab.texts(test_tabs.role(:tooltip)) }
+fn counts(tab: BrowserTab) -> List<Text> { tab.texts(role(:tooltip)) }
 
 test "a tap shows a figure's rings until another figure is tapped, or the same one again" {
   set_time_limit(120s)
@@ -306,20 +302,18 @@ test "a tap shows a figure's rings until another figure is tapped, or the same o
   expect counts(tab) == ["3 gold rings and 0 violet"] and shows_future(tab)
 
   // On turn 4, B's three rings pass through (6, 0), (6, 6) and (8, 6). The one at (11, 5) misses B.
-  for (column, row) in [(6, 0), (6, 6), (8, 6)] {
-    expect helpers.color_near(tab, column, row).r > 120
-  }
+  for (column, row) in [(6, 0), (6, 6), (8, 6)] { expect color_near(tab, column, row).r > 120 }
 
-  expect helpers.color_near(tab, 11, 5).r < 100
+  expect color_near(tab, 11, 5).r < 100
 
   tab.tap(figure(5, 1))
   wait(2s)
   expect counts(tab) == ["1 gold ring and 1 violet"] and shows_future(tab)
-  expect helpers.color_near(tab, 6, 0).r < 100
+  expect color_near(tab, 6, 0).r < 100
 
   tab.tap(figure(5, 1))
   expect counts(tab).is_empty() and not shows_future(tab)
-  expect helpers.pressed(tab) == ["4"] and tab.is_disabled("Throw")
+  expect chosen_line(tab) == "4" and tab.is_disabled("Throw")
 }
 
 test "on a phone, a tapped figure's rings stay while the page is scrolled, and go with Undo" {
@@ -346,7 +340,7 @@ test "on a phone, a tapped figure's rings stay while the page is scrolled, and g
   expect counts(tab) == ["3 gold rings and 0 violet"] and shows_future(tab)
 
   // The count is still on the screen, and hides none of the pond.
-  count = tab.bounding_box(test_tabs.role(:tooltip))
+  count = tab.bounding_box(role(:tooltip))
   expect 0.0 <= count.y and count.y + count.height <= tab.bounding_box(css("canvas")).y
 
   tab.tap("Undo")
@@ -369,8 +363,8 @@ test "a tap on any figure gives its own count, even from behind the last one's, 
   set_time_limit(120s)
   tab = open_on_touch_screen()
   tab.tap("Square 3")
-  before = (tab.stored(:local, "game"), helpers.pressed(tab))
-  thrown = [(6, 3), (8, 3), (0, 3), (2, 4)].map(((row, stride)) => Throw { row, stride })
+  before = (tab.stored(:local, "game"), chosen_line(tab))
+  thrown = throws_of("{b_is_threatened} 3/4")
   leaves = deal.duel(1).pond.leaves
   ahead = each(1..=6)
   for i, leaf in reverse leaves {
@@ -381,11 +375,11 @@ test "a tap on any figure gives its own count, even from behind the last one's, 
 
     // It's just above its figure, and so over the next one.
     if i > 0 {
-      expect tab.bounding_box(test_tabs.role(:tooltip)).overlaps(tab.bounding_box(figure(i, ahead)))
+      expect tab.bounding_box(role(:tooltip)).overlaps(tab.bounding_box(figure(i, ahead)))
     }
   }
 
-  expect (tab.stored(:local, "game"), helpers.pressed(tab)) == before
+  expect (tab.stored(:local, "game"), chosen_line(tab)) == before
 }
 
 test "a tap anywhere else ends the look, and does just what it would have done without it" {
@@ -420,7 +414,7 @@ test "a tap anywhere else ends the look, and does just what it would have done w
 
     tab.finger_up()
     expect counts(tab).is_empty()
-    outcomes.push(("{tab.screen()} {helpers.pressed(tab).join("/")}", shows_future(tab)))
+    outcomes.push(("{tab.screen()} {chosen_line(tab)}", shows_future(tab)))
   }
 
   expect outcomes[1] == outcomes[0]
@@ -428,7 +422,7 @@ test "a tap anywhere else ends the look, and does just what it would have done w
 
 test "the slider has the pond again when the look ends, or when it's moved" {
   set_time_limit(120s)
-  tab = open_on_touch_screen(helpers.saved_game(:friends, [(0, 3)]))
+  tab = open_on_touch_screen(saved_game(:friends, "1/3"))
   is_moved_first = each(true, false)
   if is_moved_first { tab.type("Look ahead", "2") }
   tab.tap(figure(1, 6))
@@ -450,7 +444,7 @@ test "a tapped figure's rings go whenever the game changes" {
   match change {
     "thrown" => tab.press("t")
     "undone" => tab.press("u")
-    "another tab" => tab.store(:local, "game", helpers.saved_game(:duel(:frog), []))
+    "another tab" => tab.store(:local, "game", saved_game(:duel(:frog)))
     else => wait(5s)
   }
 
@@ -461,15 +455,15 @@ test "a tapped figure's rings go whenever the game changes" {
 
 test "the mouse and the keyboard have the pond while they're on a figure, even after a tap" {
   set_time_limit(120s)
-  tab = open_game(helpers.gold_about_to_win_b)
+  tab = open_game(saved_game(:friends, b_is_threatened))
   tab.tap(figure(2, 1))
   if each(true, false) { tab.hover(figure(5, 1)) } else { tab.focus(figure(5, 1)) }
   wait(2s)
-  expect counts(tab) == ["1 gold ring and 1 violet"] and helpers.color_near(tab, 6, 0).r < 100
+  expect counts(tab) == ["1 gold ring and 1 violet"] and color_near(tab, 6, 0).r < 100
 
   tab.tap(figure(2, 1))
   wait(2s)
-  expect counts(tab) == ["3 gold rings and 0 violet"] and helpers.color_near(tab, 6, 0).r > 120
+  expect counts(tab) == ["3 gold rings and 0 violet"] and color_near(tab, 6, 0).r > 120
 
   tab.click(css("h1"))
   expect counts(tab).is_empty() and not shows_future(tab)
@@ -478,5 +472,5 @@ test "the mouse and the keyboard have the pond while they're on a figure, even a
 test "How to play mentions the tap" {
   tab = open_on_touch_screen()
   tab.tap("How to play")
-  expect tab.has_text(test_tabs.role(:dialog), "a figure, point at it, tap it,")
+  expect tab.has_text(role(:dialog), "a figure, point at it, tap it,")
 }

@@ -1,6 +1,7 @@
 import json
 import test_tabs { BrowserTab, css, open_tab, wait }
-import ../helpers { open_game, open_on_phone, pressed, saved_game, touch }
+import ../helpers { chosen_line, open_game, open_on_phone, play, start_game, start_throw, touch }
+import ../helpers/games { record_of, saved_game }
 import ../rules/puzzles { Puzzle }
 import ../rules/record { Record }
 
@@ -16,9 +17,9 @@ fn notices(tab: BrowserTab) -> Int {
 test "a lost puzzle says so once, covers nothing, and after Undo its hint can be thrown at once" {
   set_time_limit(120s)
   (width, height, is_phone) = each((390, 700, true), (844, 390, true), (1280, 800, false))
-  harvest = saved_game(:puzzle(:harvest), [])
+  harvest = saved_game(:puzzle(:harvest))
   tab = if is_phone { open_on_phone(harvest, width, height) } else { open_game(harvest) }
-  helpers.play(tab, 1, 3)
+  play(tab, "1/3")
   pond = tab.bounding_box(css("canvas"))
   for _ in 0..3 { press(tab, "Hint", is_phone) }
   expect notices(tab) == 1 and tab.bounding_box(css("canvas")) == pond
@@ -32,9 +33,9 @@ test "a lost puzzle says so once, covers nothing, and after Undo its hint can be
   press(tab, "Undo", is_phone)
   expect notices(tab) == 0
   press(tab, "Hint", is_phone)
-  expect pressed(tab) == ["2", "4"]
+  expect chosen_line(tab) == "2/4"
   press(tab, "Throw", is_phone)
-  expect tab.stored(:local, "game") == saved_game(:puzzle(:harvest), [(1, 4)])
+  expect tab.stored(:local, "game") == saved_game(:puzzle(:harvest), "2/4")
 }
 
 fn press(tab: BrowserTab, target: Str, is_phone: Bool) {
@@ -43,11 +44,11 @@ fn press(tab: BrowserTab, target: Str, is_phone: Bool) {
 
 test "the notice doesn't follow you into a new game, or outlast an Undo in another tab" {
   set_time_limit(120s)
-  tab = open_game(saved_game(:puzzle(:harvest), [(0, 3)]))
+  tab = open_game(saved_game(:puzzle(:harvest), "1/3"))
   tab.click("Hint")
   expect notices(tab) == 1
   if each(true, false) {
-    helpers.start_game(tab, "First meeting")
+    start_game(tab, "First meeting")
   } else {
     other = open_tab("/")
     other.set_frame_rate(2)
@@ -59,7 +60,7 @@ test "the notice doesn't follow you into a new game, or outlast an Undo in anoth
 }
 
 test "the notice stays while you try lines, and the puzzle's brief is back after Undo" {
-  tab = open_game(saved_game(:puzzle(:harvest), [(0, 3)]))
+  tab = open_game(saved_game(:puzzle(:harvest), "1/3"))
   for key in ["h", "down", "right", "escape"] { tab.press(key) }
 
   // An open tab keeps its game when the save is spoiled.
@@ -83,12 +84,12 @@ type Change =
   | storage_cleared
 
 fn make(tab: BrowserTab, change: Change, puzzle: Puzzle, lost: Str) {
-  undone = saved_game(:puzzle(puzzle), [])
+  undone = saved_game(:puzzle(puzzle))
   match change {
     :undo => tab.press("u")
-    :throw => helpers.start_throw(tab, 1, 3)
-    :same_puzzle => helpers.start_game(tab, puzzle.title)
-    :duel => helpers.start_game(tab, "Two players")
+    :throw => start_throw(tab, "1/3")
+    :same_puzzle => start_game(tab, puzzle.title)
+    :duel => start_game(tab, "Two players")
     :reload => {
       tab.reload()
       tab.set_frame_rate(2)
@@ -97,7 +98,7 @@ fn make(tab: BrowserTab, change: Change, puzzle: Puzzle, lost: Str) {
     :undo_and_redo_elsewhere => for saved in [undone[..], lost] { tab.store(:local, "game", saved) }
     :missed_undo => {
       tab.store(:local, "game", undone, is_heard: false)
-      helpers.start_throw(tab, 1, 3)
+      start_throw(tab, "1/3")
     }
     :storage_cleared => tab.store(:local, "game", none)
   }
@@ -114,9 +115,8 @@ fn is_lost(tab: BrowserTab) -> Bool {
 test "any change to the game ends the notice, and Hint brings it back only if it's true" {
   set_time_limit(240s)
   puzzle = each(Puzzle.pair, Puzzle.crosswind, Puzzle.harvest)
-  lost =
-    json.encode(Record { mode: :puzzle(puzzle), seed: 1 }.with_throw(helpers.throws_of("1/3")[0]))
-  tab = open_game(saved_game(:friends, []))
+  lost = json.encode(record_of(:puzzle(puzzle), "1/3").answered())
+  tab = open_game(saved_game(:friends))
   for change in Change.all {
     tab.store(:local, "game", lost)
     expect notices(tab) == 0
@@ -136,6 +136,6 @@ test "any change to the game ends the notice, and Hint brings it back only if it
 
     for _ in 0..2 { tab.press("h") }
     expect notices(tab) == if is_lost(tab) { 1 } else { 0 }
-    tab.store(:local, "game", saved_game(:friends, []))
+    tab.store(:local, "game", saved_game(:friends))
   }
 }

@@ -1,5 +1,8 @@
-import test_tabs { BrowserTab, becomes_true, css, open_tab, wait }
-import ../helpers { open_after, open_game, picked, play, pressed, promised, saved_game }
+import test_tabs { BrowserTab, becomes_true, css, open_tab, role, wait }
+import ../helpers {
+  choose_line, chosen_line, open_game, picked, play, promised, start_game, start_throw,
+}
+import ../helpers/games { saved_game }
 
 with test_tabs
 
@@ -17,7 +20,7 @@ fn throw_plan(tab: BrowserTab, leaf: Str, plan: Str) {
 
 // Gold has thrown the first line of 7/4 then 3/3, and it's Violet's turn.
 fn open_with_plan() -> BrowserTab {
-  tab = open_after("")
+  tab = open_game(saved_game(:friends))
   throw_plan(tab, "B3", "7/4 then 3/3 turn 4, gain 9")
   tab
 }
@@ -26,17 +29,17 @@ test "a plan's second line is offered on its side's next turn, and finishes the 
   set_time_limit(120s)
   tab = open_with_plan()
   expect tab.is_visible("Turn 2") and reminder(tab).is_empty()
-  play(tab, 9, 3)
+  play(tab, "9/3")
   expect reminder(tab) == finish_b
   expect tab.is_disabled("Throw") and promised(tab) == "" and picked(tab).is_empty()
 
   tab.click(offered_line)
-  expect pressed(tab) == ["3", "3"] and picked(tab).is_empty() and tab.is_visible("Turn 3")
+  expect chosen_line(tab) == "3/3" and picked(tab).is_empty() and tab.is_visible("Turn 3")
   expect promised(tab) == "Takes A3 on turn 6. Takes B3 on turn 4. Takes F3 on turn 5."
   tab.click("Throw")
   expect reminder(tab).is_empty()
   wait(5s)
-  play(tab, 9, 3)
+  play(tab, "9/3")
   expect tab.is_visible("Turn 5") and tab.texts(css(".gold .won .leaf")) == ["B3"]
   expect reminder(tab).is_empty()
 }
@@ -49,9 +52,9 @@ test "against a rival, the reminder is for the picked leaf, however the line was
     ("C4", []),
     (none, []),
   )
-  tab = open_game(saved_game(:duel(:duckling), []))
+  tab = open_game(saved_game(:duel(:duckling)))
   if leaf is some(label) { tab.click("Pick {label}") }
-  helpers.start_throw(tab, 8, 4)
+  start_throw(tab, "8/4")
 
   // Both throws are already saved, but the turn hasn't come until they've been shown.
   expect reminder(tab).is_empty()
@@ -69,21 +72,21 @@ test "in a game for two, each side has its own reminder" {
   tab.click("Throw")
   wait(5s)
   expect reminder(tab) == finish_b
-  play(tab, 3, 3)
+  play(tab, "3/3")
   expect tab.is_visible("Turn 4") and reminder(tab) == ["Finish K3", "5/4 turn 7, gain 6"]
 }
 
 test "a plan that wasn't shown is remembered, and stays through picks, lines, Escape and the slider" {
   set_time_limit(120s)
-  tab = open_after("")
+  tab = open_game(saved_game(:friends))
   tab.click("Pick B3")
-  play(tab, 9, 5)
-  play(tab, 9, 3)
+  play(tab, "9/5")
+  play(tab, "9/3")
   expected: List<Text> = ["Finish B3", "7/3 turn 6, gain 3"]
   expect reminder(tab) == expected
   tab.click("Pick K3")
   expect reminder(tab) == expected and tab.texts(css(".planner h3"))[0] == "Finish B3"
-  helpers.choose_line(tab, 1, 5)
+  choose_line(tab, "1/5")
   expect reminder(tab) == expected
   tab.press("escape")
   expect reminder(tab) == expected and picked(tab).is_empty()
@@ -94,23 +97,23 @@ test "a plan that wasn't shown is remembered, and stays through picks, lines, Es
 
 test "a reminder has the gain that the other side's throw has left, or says that the plan is off" {
   set_time_limit(120s)
-  (square, expected): (Int, List<Text>) = each(
-    (5, ["Finish B3", "3/3 turn 4, gain 3"]),
-    (2, ["Your plan for B3 is off: 3/3 no longer takes it."]),
+  (answer, expected): (Str, List<Text>) = each(
+    ("5/4", ["Finish B3", "3/3 turn 4, gain 3"]),
+    ("2/4", ["Your plan for B3 is off: 3/3 no longer takes it."]),
   )
   tab = open_with_plan()
-  play(tab, square, 4)
+  play(tab, answer)
   expect reminder(tab) == expected
 }
 
 test "another tab has no reminder, and the saved game is only its throws" {
   set_time_limit(120s)
   first = open_with_plan()
-  play(first, 9, 3)
+  play(first, "9/3")
   second = open_tab("/")
   second.set_frame_rate(2)
   expect second.is_visible("Turn 3") and reminder(second).is_empty() and reminder(first) == finish_b
-  expect first.stored(:local, "game") == saved_game(:friends, [(6, 4), (8, 3)])
+  expect first.stored(:local, "game") == saved_game(:friends, "7/4 9/3")
 }
 
 // Each of these ends in the very position that the reminders were for.
@@ -118,12 +121,12 @@ test "Undo, a reload or a change from another tab drops both sides' reminders" {
   set_time_limit(120s)
   tab = open_with_plan()
   tab.click("Pick K3")
-  play(tab, 9, 3)
+  play(tab, "9/3")
   expect reminder(tab) == finish_b
   match each("undo", "reload", "another tab", "missed change") {
     "undo" => {
       tab.click("Undo")
-      play(tab, 9, 3)
+      play(tab, "9/3")
     }
     "reload" => {
       tab.reload()
@@ -133,17 +136,17 @@ test "Undo, a reload or a change from another tab drops both sides' reminders" {
       other = open_tab("/")
       other.set_frame_rate(2)
       other.click("Undo")
-      play(other, 9, 3)
+      play(other, "9/3")
     }
     else => {
-      tab.store(:local, "game", saved_game(:friends, [(6, 4)]), is_heard: false)
-      helpers.start_throw(tab, 3, 3)
-      play(tab, 9, 3)
+      tab.store(:local, "game", saved_game(:friends, "7/4"), is_heard: false)
+      start_throw(tab, "3/3")
+      play(tab, "9/3")
     }
   }
 
   expect tab.is_visible("Turn 3") and reminder(tab).is_empty()
-  play(tab, 3, 3)
+  play(tab, "3/3")
   expect tab.is_visible("Turn 4") and reminder(tab).is_empty()
 }
 
@@ -152,34 +155,34 @@ test "a throw in another tab drops the reminder that it would have made due" {
   first = open_with_plan()
   second = open_tab("/")
   second.set_frame_rate(2)
-  play(second, 9, 3)
+  play(second, "9/3")
   for tab in [first, second] { expect tab.is_visible("Turn 3") and reminder(tab).is_empty() }
 }
 
 test "a new game has no reminder" {
   set_time_limit(120s)
   tab = open_with_plan()
-  helpers.start_game(tab, "Two players")
-  play(tab, 7, 4)
-  play(tab, 9, 3)
+  start_game(tab, "Two players")
+  play(tab, "7/4")
+  play(tab, "9/3")
   expect tab.is_visible("Turn 3") and reminder(tab).is_empty()
 }
 
 test "a throw of another line ends a reminder, and may start a new one" {
   set_time_limit(120s)
   tab = open_with_plan()
-  play(tab, 9, 3)
+  play(tab, "9/3")
   tab.click("Pick H4")
-  play(tab, 1, 5)
+  play(tab, "1/5")
   expect reminder(tab).is_empty()
-  play(tab, 9, 3)
+  play(tab, "9/3")
   expect tab.is_visible("Turn 5") and reminder(tab) == ["Finish H4", "3/5 turn 6, gain 13"]
 }
 
 test "choosing a reminder, by mouse or keyboard, leaves the game and the pick alone" {
   set_time_limit(120s)
   tab = open_with_plan()
-  play(tab, 9, 3)
+  play(tab, "9/3")
   saved = tab.stored(:local, "game")
   tab.click("Pick K3")
   match each("double click", "enter", "space") {
@@ -187,7 +190,7 @@ test "choosing a reminder, by mouse or keyboard, leaves the game and the pick al
     key => for pressed_key in ["tab", key] { tab.press(pressed_key) }
   }
 
-  expect pressed(tab) == ["3", "3"] and tab.attribute(offered_line, "aria-pressed") == "true"
+  expect chosen_line(tab) == "3/3" and tab.attribute(offered_line, "aria-pressed") == "true"
   expect picked(tab) == ["K3"] and reminder(tab) == finish_b
   expect tab.is_visible("Turn 3") and tab.stored(:local, "game") == saved
 
@@ -195,24 +198,21 @@ test "choosing a reminder, by mouse or keyboard, leaves the game and the pick al
   tab.press("t")
   wait(5s)
   tab.press("down")
-  expect tab.is_visible("Turn 4") and pressed(tab) == ["5", "3"]
+  expect tab.is_visible("Turn 4") and chosen_line(tab) == "5/3"
 }
 
 test "a reminder doesn't need anything to be saved" {
   set_time_limit(120s)
-  tab = open_after("")
+  tab = open_game(saved_game(:friends))
   tab.set_storage_full(true)
   tab.click("Pick B3")
-  play(tab, 7, 4)
-  play(tab, 9, 3)
+  play(tab, "7/4")
+  play(tab, "9/3")
   expect reminder(tab) == finish_b
 }
 
 test "How to play mentions reminders" {
-  tab = open_after("")
+  tab = open_game(saved_game(:friends))
   tab.click("How to play")
-  expect tab.has_text(
-    test_tabs.role(:dialog),
-    "a reminder at the top of the plans offers the second",
-  )
+  expect tab.has_text(role(:dialog), "a reminder at the top of the plans offers the second")
 }

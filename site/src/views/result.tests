@@ -1,22 +1,15 @@
-import json
-import test_tabs { css, role }
-import ../helpers { open_game, play, saved_game, start_game, start_throw }
+import test_tabs { BrowserTab, css, role, wait }
+import ../helpers { chosen_line, open_game, play, start_game, start_throw }
+import ../helpers/games { b_is_threatened, quiet_game, saved_game }
 import ../rules/puzzles { Puzzle }
-import ../rules/record { Record }
-import ../rules/stones { Side, Throw }
+import ../rules/stones { Side }
 
 with test_tabs
 
-// Gold wins B3 on turn 4. After that both sides throw short into a corner, which lifts nothing.
-fn one_stone_left() -> Text {
-  rows: List<Int> = [6, 8, 0] + [8, 0].repeat(8)
-  json.encode(Record { mode: :friends, seed: 1, throws: rows.map(row => Throw { row, stride: 3 }) })
-}
-
 test "the last stone ends the game, and Play again deals another" {
-  tab = open_game(one_stone_left())
+  tab = open_game(saved_game(:friends, quiet_game(19)))
   expect not tab.is_visible("Play again")
-  play(tab, 9, 3)
+  play(tab, "9/3")
   expect tab.texts(css(".prompt")) == ["Gold wins. Gold 3, Violet 0."]
   expect tab.is_disabled("Square 1") and tab.count(css(".history li")) == 20
   expect tab.texts(css(".history li"))[16]
@@ -27,31 +20,28 @@ test "the last stone ends the game, and Play again deals another" {
 }
 
 test "a double click on Play again throws no stone in the new game" {
-  tab = open_game(one_stone_left())
-  play(tab, 9, 3)
+  tab = open_game(saved_game(:friends, quiet_game(19)))
+  play(tab, "9/3")
   tab.double_click("Play again")
-  test_tabs.wait(5s)
+  wait(5s)
   expect tab.is_visible("Turn 1") and tab.count(css(".gold .stone")) == 10
 }
 
-// The first sixteen throws of that game, which leave Gold 3 points ahead.
-fn quiet_start() -> List<(Int, Int)> { [(6, 3), (8, 3)] + [(0, 3), (8, 3)].repeat(7) }
-
 test "a meeting three turns after the last stone levels the game, which is a draw" {
-  tab = open_game(saved_game(:friends, quiet_start() + [(3, 3), (4, 5), (5, 4)]))
-  start_throw(tab, 6, 4)
-  test_tabs.wait(2s)
+  tab = open_game(saved_game(:friends, "{quiet_game(16)} 4/3 5/5 6/4"))
+  start_throw(tab, "6/4")
+  wait(2s)
   expect tab.texts(css(".prompt")) == ["The stones are gone, and the rings roll on…"]
   expect tab.texts(css(".points")) == ["3", "0"] and tab.count(css(".result")) == 0
-  test_tabs.wait(5s)
+  wait(5s)
   expect tab.texts(css(".result :is(h2, p)")) == ["A draw", "Gold 3, Violet 3."]
   expect tab.texts(css(".prompt")) == ["A draw. Gold 3, Violet 3."] and tab.is_visible("The end")
   expect tab.texts(css(".history li"))[0] == "23 The rings roll on. Violet takes F3."
 }
 
 test "Violet wins with one red leaf against one green" {
-  tab = open_game(saved_game(:friends, quiet_start() + [(1, 3), (0, 5), (0, 3)]))
-  play(tab, 6, 5)
+  tab = open_game(saved_game(:friends, "{quiet_game(16)} 2/3 1/5 1/3"))
+  play(tab, "6/5")
   expect tab.texts(css(".result.violet :is(h2, p)")) == ["Violet wins", "Gold 3, Violet 4."]
   expect tab.texts(css(".points")) == ["3", "4"] and tab.texts(css(".violet .won .leaf")) == ["C4"]
   expect tab.stored(:local, "wins") is none
@@ -61,14 +51,14 @@ test "a duel is lost, drawn or won by its last stone, and only a win marks the r
   set_time_limit(120s)
 
   // Each score has the most that any of the Otter's last lines can get.
-  (square, stride, verdict, score) = each(
-    (1, 3, "Otter wins", "You 3, Otter 6."),
-    (4, 4, "A draw", "You 3, Otter 3."),
-    (2, 4, "You win", "You 6, Otter 3."),
+  (line, verdict, score) = each(
+    ("1/3", "Otter wins", "You 3, Otter 6."),
+    ("4/4", "A draw", "You 3, Otter 3."),
+    ("2/4", "You win", "You 6, Otter 3."),
   )
-  tab = open_game(saved_game(:duel(:otter), quiet_start() + [(0, 3), (8, 3)]))
-  play(tab, square, stride)
-  test_tabs.wait(5s)
+  tab = open_game(saved_game(:duel(:otter), quiet_game(18)))
+  play(tab, line)
+  wait(5s)
   expect tab.texts(css(".result :is(h2, p)")) == [verdict, score]
   tab.reload()
   expect tab.texts(css(".prompt")) == ["{verdict}. {score}"]
@@ -78,16 +68,16 @@ test "a duel is lost, drawn or won by its last stone, and only a win marks the r
 }
 
 test "a new game that's begun while a stone is in the air has nothing of the old one" {
-  tab = open_game(one_stone_left())
-  start_throw(tab, 9, 3)
+  tab = open_game(saved_game(:friends, quiet_game(19)))
+  start_throw(tab, "9/3")
   start_game(tab, "Heron")
-  test_tabs.wait(5s)
+  wait(5s)
   expect tab.is_visible("Turn 1") and tab.texts(css(".points")) == ["0", "0"]
   expect tab.texts(css(".score h2")) == ["You", "Heron"] and tab.is_disabled("Throw")
 }
 
 test "closing the menu keeps the game, and the player is warned of a meeting" {
-  tab = open_game(helpers.gold_about_to_win_b)
+  tab = open_game(saved_game(:friends, b_is_threatened))
   tab.click("New game")
   expect tab.has_text(role(:dialog), "This will replace the game")
   tab.click("Cancel")
@@ -97,15 +87,15 @@ test "closing the menu keeps the game, and the player is warned of a meeting" {
 
 test "a puzzle is failed, tried again and solved, and only then marked as won" {
   set_time_limit(120s)
-  tab = open_game(`{"mode": "friends", "seed": 1}`)
+  tab = open_game(saved_game(:friends))
   tab.click("Learn with a puzzle")
-  test_tabs.wait(5s)
+  wait(5s)
   expect tab.is_disabled("Undo") and tab.has_text(css(".prompt"), "First meeting")
-  play(tab, 1, 3)
+  play(tab, "1/3")
   expect tab.is_visible("Not quite") and tab.stored(:local, "wins") is none
   tab.click("Try again")
-  test_tabs.wait(5s)
-  play(tab, 3, 5)
+  wait(5s)
+  play(tab, "3/5")
   expect tab.is_visible("Solved")
   tab.click("Next puzzle")
   tab.reload()
@@ -116,15 +106,15 @@ test "a puzzle is failed, tried again and solved, and only then marked as won" {
 
 test "a hint says when a puzzle is lost, and after Undo the hints solve it" {
   set_time_limit(120s)
-  tab = open_game(`{"mode": {"puzzle": "crosswind"}, "seed": 1}`)
-  play(tab, 1, 3)
+  tab = open_game(saved_game(:puzzle(:crosswind)))
+  play(tab, "1/3")
   tab.click("Hint")
   expect tab.has_text(css(".prompt"), "No line can solve it") and tab.is_disabled("Throw")
   tab.click("Undo")
   for _ in 0..2 {
     tab.click("Hint")
     tab.click("Throw")
-    test_tabs.wait(15s)
+    wait(15s)
   }
 
   expect tab.texts(css(".prompt")) == ["Solved. You 9, Rival 0."]
@@ -132,14 +122,14 @@ test "a hint says when a puzzle is lost, and after Undo the hints solve it" {
 
 test "Crosswind's rival throws as its brief says" {
   set_time_limit(120s)
-  tab = open_game(saved_game(:puzzle(:crosswind), []))
+  tab = open_game(saved_game(:puzzle(:crosswind)))
   expect tab.has_text(
     css(".prompt"),
     "square 8 with stride 3, and then from square 9 with stride 5.",
   )
-  play(tab, 8, 4)
-  play(tab, 3, 5)
-  test_tabs.wait(5s)
+  play(tab, "8/4")
+  play(tab, "3/5")
+  wait(5s)
   turns = tab.texts(css(".history li")).reversed()
   expect turns[1].starts_with("2 Rival throws from square 8, stride 3.")
   expect turns[3].starts_with("4 Rival throws from square 9, stride 5.")
@@ -148,50 +138,50 @@ test "Crosswind's rival throws as its brief says" {
 
 test "the hints solve Harvest, and say when its first throw has lost it" {
   set_time_limit(120s)
-  tab = open_game(saved_game(:puzzle(:harvest), []))
-  play(tab, 1, 3)
+  tab = open_game(saved_game(:puzzle(:harvest)))
+  play(tab, "1/3")
   tab.click("Hint")
   expect tab.has_text(css(".prompt"), "No line can solve it") and tab.is_disabled("Throw")
   tab.click("Undo")
   for line in ["2/4", "6/3", "7/4"] {
     tab.click("Hint")
-    expect helpers.pressed(tab).join("/") == line
+    expect chosen_line(tab) == line
     tab.click("Throw")
-    test_tabs.wait(10s)
+    wait(10s)
   }
 
   expect tab.texts(css(".prompt")) == ["Solved. You 19, Rival 0."]
 }
 
 test "being ahead doesn't win a puzzle, if a leaf is missing or the rival has one" {
-  (square, score) = each((1, "You 3, Rival 0."), (2, "You 6, Rival 3."))
-  tab = open_game(`{"mode": {"puzzle": "tables"}, "seed": 1}`)
-  play(tab, square, 4)
+  (line, score) = each(("1/4", "You 3, Rival 0."), ("2/4", "You 6, Rival 3."))
+  tab = open_game(saved_game(:puzzle(:tables)))
+  play(tab, line)
   expect tab.texts(css(".prompt")) == ["Not quite. {score}"]
   expect tab.is_visible("Try again") and tab.stored(:local, "wins") is none
 }
 
 // The sides whose colors the card wears.
-fn colors(tab: test_tabs.BrowserTab) -> List<Text> {
+fn colors(tab: BrowserTab) -> List<Text> {
   Side.all.filter(side => tab.count(css(".result.{side.name}")) > 0).map(side => "{side.name}")
 }
 
 test "a draw's card is in neither side's color" {
-  tab = open_game(saved_game(:friends, quiet_start() + [(3, 3), (4, 5), (5, 4), (5, 4)]))
+  tab = open_game(saved_game(:friends, "{quiet_game(16)} 4/3 5/5 6/4 6/4"))
   expect tab.texts(css(".result :is(h2, p)")) == ["A draw", "Gold 3, Violet 3."]
   expect colors(tab).is_empty()
 }
 
 test "a puzzle's card is in Gold's color if it's solved, and otherwise in neither, whoever leads" {
   set_time_limit(120s)
-  (puzzle, square, stride, verdict, score) = each(
-    (Puzzle.tables, 1, 4, "Not quite", "You 3, Rival 0."),
-    (Puzzle.meet, 1, 3, "Not quite", "You 0, Rival 0."),
-    (Puzzle.cancel, 1, 3, "Not quite", "You 0, Rival 6."),
-    (Puzzle.cancel, 5, 4, "Solved", "You 0, Rival 0."),
+  (puzzle, line, verdict, score) = each(
+    (Puzzle.tables, "1/4", "Not quite", "You 3, Rival 0."),
+    (Puzzle.meet, "1/3", "Not quite", "You 0, Rival 0."),
+    (Puzzle.cancel, "1/3", "Not quite", "You 0, Rival 6."),
+    (Puzzle.cancel, "5/4", "Solved", "You 0, Rival 0."),
   )
-  tab = open_game(saved_game(:puzzle(puzzle), []))
-  play(tab, square, stride)
+  tab = open_game(saved_game(:puzzle(puzzle)))
+  play(tab, line)
   expect tab.texts(css(".result :is(h2, p)")) == [verdict, score]
   expect if verdict == "Solved" { colors(tab) == ["gold"] } else { colors(tab).is_empty() }
 }
