@@ -1,7 +1,7 @@
 // Which layout a screen gets.
 import test_tabs { BoundingBox, BrowserTab, TestColor, css, wait }
-import ./helpers { color_near, open_on_phone }
-import ./helpers/games { saved_game }
+import ./helpers/canvas { color_near }
+import ./helpers/tabs { open_game, phone }
 
 with test_tabs
 
@@ -20,7 +20,7 @@ fn expect_side_by_side(tab: BrowserTab, width: Int, height: Int) {
 }
 
 test "a tablet has the pond, with Gold's bank on the left, over the controls and then the plans" {
-  tab = open_on_phone(saved_game(:friends), 768, 1024)
+  tab = open_game(:friends, screen: phone(768, 1024))
   (pond, controls) = (box_of(tab, "canvas"), box_of(tab, ".controls"))
   expect pond.width.round() == 749.0 and pond.width > pond.height
   expect is_under(controls, pond) and is_under(box_of(tab, ".planner"), controls)
@@ -32,13 +32,13 @@ test "a tablet has the pond, with Gold's bank on the left, over the controls and
 }
 
 test "a low window has the pond on the left, and all that's pressed on the right" {
-  tab = open_on_phone(saved_game(:friends), 1000, 480)
+  tab = open_game(:friends, screen: phone(1000, 480))
   expect box_of(tab, "canvas").width.round() == 649.0
   expect_side_by_side(tab, 1000, 480)
 }
 
 test "a phone that's 600 wide is on its side up to 430 high, and upright from 431" {
-  tab = open_on_phone(saved_game(:friends), 600, 430)
+  tab = open_game(:friends, screen: phone(600, 430))
   expect_side_by_side(tab, 600, 430)
   tab.resize(600, 431)
   pond = box_of(tab, "canvas")

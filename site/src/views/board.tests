@@ -1,18 +1,13 @@
 import test_tabs { BrowserTab, css, wait }
-import ../helpers { chosen_line, color_near, open_game, point_at_cell }
-import ../helpers/games { b_is_threatened, saved_game }
+import ../helpers/canvas { color_near, point_at_cell }
+import ../helpers/games { b_is_threatened }
+import ../helpers/tabs { Screen, chosen_line, open_game }
 
 with test_tabs
 
-fn open_on_phone() -> BrowserTab {
-  tab = open_game(saved_game(:puzzle(:meet)))
-  tab.resize(390, 760)
-  wait(500ms)
-  tab
-}
-
 test "on a phone the pond stands upright, and fits with its controls" {
-  tab = open_on_phone()
+  tab = open_game(:puzzle(:meet), screen: Screen { width: 390, height: 760 })
+  wait(500ms)
   pond = tab.bounding_box(css("canvas"))
   throw = tab.bounding_box("Throw")
   expect pond.height > pond.width and throw.y + throw.height <= 760.0
@@ -30,14 +25,15 @@ test "on a phone the pond stands upright, and fits with its controls" {
 }
 
 test "a touch that's interrupted chooses nothing" {
-  tab = open_on_phone()
+  tab = open_game(:puzzle(:meet), screen: Screen { width: 390, height: 760 })
+  wait(500ms)
   tab.finger_down(css("canvas"), 100.0, 100.0)
   tab.cancel_touch()
   expect tab.is_disabled("Throw") and tab.is_visible("if nobody throws again")
 }
 
 test "a tap chooses a line, and the mouse can then pass over the pond without moving it" {
-  tab = open_game(saved_game(:friends))
+  tab = open_game(:friends)
   tab.tap(css("canvas"))
   chosen = chosen_line(tab)
   point_at_cell(tab, 13, 0)
@@ -45,7 +41,7 @@ test "a tap chooses a line, and the mouse can then pass over the pond without mo
 }
 
 test "a drag ends even if it's let go off the pond" {
-  tab = open_game(saved_game(:friends))
+  tab = open_game(:friends)
   point_at_cell(tab, 4, 4)
   tab.pointer_down()
   point_at_cell(tab, 4, -2)
@@ -76,7 +72,7 @@ fn lit_rings(tab: BrowserTab) -> List<Bool> {
 
 test "the pond marks the picked leaf, and dims the rings that won't reach it" {
   set_time_limit(120s)
-  tab = open_game(saved_game(:friends, b_is_threatened))
+  tab = open_game(:friends, b_is_threatened)
   tab.click("Pick B3")
   expect lit_rings(tab) == [true, true, false, false, true, true]
   expect is_marked(tab, 4, 2) and not is_marked(tab, 11, 2)
@@ -91,7 +87,7 @@ test "the pond marks the picked leaf, and dims the rings that won't reach it" {
 
 test "a figure that's looked at has the rings to itself, and the pick then has them back" {
   set_time_limit(120s)
-  tab = open_game(saved_game(:friends, b_is_threatened))
+  tab = open_game(:friends, b_is_threatened)
   tab.click("Pick B3")
 
   // On turn 4, J has Violet's ring round (11, 8), which passes through (11, 5).

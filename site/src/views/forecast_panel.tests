@@ -1,9 +1,9 @@
-import test_tabs { BrowserTab, TestColor, css, open_blank_tab, role, wait }
-import ../helpers {
-  badge_of, choose_line, chosen_line, color_near, open_game, painted_row, play, point_at_cell,
-  start_throw,
-}
+import test_tabs { BrowserTab, TestColor, css, role, wait }
+import ../helpers/canvas { badge_of, color_near, painted_row, point_at_cell }
 import ../helpers/games { b_is_threatened, b_is_won, saved_game, throws_of }
+import ../helpers/tabs {
+  Screen, choose_line, chosen_line, open_game, phone, play, start_throw, touch_screen,
+}
 import ../rules/deal
 import ../rules/forecast { Swell }
 import ../rules/model
@@ -15,7 +15,7 @@ with test_tabs
 
 test "the table has the net wave under every leaf, on every turn" {
   // Gold's rings are round (2, 4) and (4, 4) with radius 2, and Violet's round (9, 4) and (11, 4).
-  tab = open_game(saved_game(:friends, "5/3 5/3"))
+  tab = open_game(:friends, "5/3 5/3")
   expect tab.texts(css("thead tr")) == ["Turn 3 4 5 6 7 8"]
   expect tab.texts(css("tbody tr")) == [
     "A3 +1 · · · · ·",
@@ -54,12 +54,10 @@ fn marked_table(tab: BrowserTab) -> List<Text> {
   marked
 }
 
-// Gold has won B, and has meetings due at H and K. The tables for this position come from a
-// separate calculation by the README's rules, and weren't copied from the page.
-fn open_on_turn_8() -> BrowserTab { open_game(saved_game(:friends, b_is_won)) }
-
+// The tables for turn 8 come from a separate calculation by the README's rules, and weren't copied
+// from the page.
 test "a leaf that's been won has no row, and each of the others keeps its own figures" {
-  tab = open_on_turn_8()
+  tab = open_game(:friends, b_is_won)
   expect tab.texts(css("thead tr")) == ["Turn 8 9 10 11 12 13"]
   expect marked_table(tab) == [
     "A3 +1 +1 +1 · +1 ·",
@@ -76,7 +74,7 @@ test "a leaf that's been won has no row, and each of the others keeps its own fi
 }
 
 test "with a line chosen, the table outlines just what it changes, and the throw makes it so" {
-  tab = open_on_turn_8()
+  tab = open_game(:friends, b_is_won)
   choose_line(tab, "6/5")
   expect tab.texts(css("thead tr")) == ["Turn 8 9 10 11 12 13"]
   expect marked_table(tab) == [
@@ -116,7 +114,7 @@ test "with a line chosen, the table outlines just what it changes, and the throw
 }
 
 test "a line under the mouse shows what it would cancel, until the mouse leaves" {
-  tab = open_game(saved_game(:friends, b_is_threatened))
+  tab = open_game(:friends, b_is_threatened)
   expect tab.texts(css(".meetings li")) == ["Turn 4 Gold takes B3"]
   expect tab.texts(css(".lifts")) == ["+3"]
 
@@ -131,7 +129,7 @@ test "a line under the mouse shows what it would cancel, until the mouse leaves"
 }
 
 test "a leaf with a meeting has a halo in its winner's color" {
-  tab = open_game(saved_game(:friends, b_is_threatened))
+  tab = open_game(:friends, b_is_threatened)
   wait(500ms)
   expect color_near(tab, 4, 2, down: 36.0) is TestColor { r: 255, g: 201, b: 92, .. }
   expect color_near(tab, 11, 2, down: 36.0).r < 100
@@ -139,7 +137,7 @@ test "a leaf with a meeting has a halo in its winner's color" {
 
 test "looking ahead paints the rings where they will be, and a throw goes back to the present" {
   set_time_limit(120s)
-  tab = open_game(saved_game(:friends, "1/3"))
+  tab = open_game(:friends, "1/3")
   tab.type("Look ahead", "2")
   wait(1s)
   expect painted_row(tab, 0) == ".g...g.g.L...."
@@ -158,7 +156,7 @@ test "a leaf has a badge, in its wave's color, only while a turn plays or you lo
 
   // One of Violet's rings is passing under J now, another will on turn 4, and one of Gold's on
   // turn 5.
-  tab = open_game(saved_game(:friends, b_is_threatened))
+  tab = open_game(:friends, b_is_threatened)
   wait(500ms)
   expect badge_of(tab, 9, 6) == "."
 
@@ -180,7 +178,7 @@ test "a leaf has a badge, in its wave's color, only while a turn plays or you lo
 }
 
 test "pointing at a figure lights the rings that make it, and dims the rest" {
-  tab = open_game(saved_game(:friends, b_is_threatened))
+  tab = open_game(:friends, b_is_threatened)
   tab.hover(css(".lifts"))
   wait(1s)
   expect tab.is_visible("3 gold rings and 0 violet")
@@ -190,7 +188,7 @@ test "pointing at a figure lights the rings that make it, and dims the rest" {
 }
 
 test "a stone is in the forecast from the moment that it's thrown" {
-  tab = open_game(saved_game(:friends, b_is_threatened))
+  tab = open_game(:friends, b_is_threatened)
   expect tab.texts(css(".meetings li")).has("Turn 4 Gold takes B3")
   start_throw(tab, "3/4")
   expect tab.is_visible("Turn 4") and not tab.texts(css(".meetings li")).has("Turn 4 Gold takes B3")
@@ -198,7 +196,7 @@ test "a stone is in the forecast from the moment that it's thrown" {
 
 test "the pond comes back to the present when the figure under the mouse loses its row" {
   // Gold takes K, whose row is the last, on this turn.
-  tab = open_game(saved_game(:friends, "{b_is_won} 6/5 1/3"))
+  tab = open_game(:friends, "{b_is_won} 6/5 1/3")
   start_throw(tab, "9/3")
   tab.hover(css("tbody tr:last-child > :last-child .wave"))
   wait(5s)
@@ -219,7 +217,7 @@ test "however the game moves on under a figure, the slider has the pond once the
   set_time_limit(120s)
 
   // The hint's line takes the puzzle's only leaf, which empties the table.
-  tab = open_game(saved_game(:puzzle(:meet)))
+  tab = open_game(:puzzle(:meet))
   tab.click("Hint")
   tab.click("Throw")
   tab.hover(css("tbody tr > :last-child .wave"))
@@ -238,7 +236,7 @@ test "however the game moves on under a figure, the slider has the pond once the
 }
 
 test "the keyboard can find out which rings make a figure" {
-  tab = open_on_turn_8()
+  tab = open_game(:friends, b_is_won)
   tab.focus("Look ahead")
   tab.press("shift+tab")
   wait(1s)
@@ -249,7 +247,7 @@ test "the keyboard can find out which rings make a figure" {
 
 test "the arrows reach every figure, and leave the line alone" {
   set_time_limit(120s)
-  tab = open_on_turn_8()
+  tab = open_game(:friends, b_is_won)
   tab.click("Square 6")
   tab.focus("Look ahead")
   tab.press("shift+tab")
@@ -270,7 +268,7 @@ test "the arrows reach every figure, and leave the line alone" {
 }
 
 test "a click on a figure leaves the arrows to aim, and the pond in the present" {
-  tab = open_game(saved_game(:friends, b_is_threatened))
+  tab = open_game(:friends, b_is_threatened)
   tab.click(css(".lifts"))
   tab.hover(css("h1"))
   tab.press("down")
@@ -282,21 +280,12 @@ fn figure(row: Int, ahead: Int) -> Text {
   css("tbody tr:nth-child({row}) > :nth-child({ahead + 1}) .wave")
 }
 
-fn open_on_touch_screen(saved: Str = saved_game(:friends, b_is_threatened)) -> BrowserTab {
-  tab = open_blank_tab()
-  tab.add_touch_screen()
-  tab.store(:local, "game", saved)
-  tab.visit("/")
-  tab.set_frame_rate(2)
-  tab
-}
-
 // Every count of rings that the page shows.
 fn counts(tab: BrowserTab) -> List<Text> { tab.texts(role(:tooltip)) }
 
 test "a tap shows a figure's rings until another figure is tapped, or the same one again" {
   set_time_limit(120s)
-  tab = open_on_touch_screen()
+  tab = open_game(:friends, b_is_threatened, screen: touch_screen)
   tab.tap(figure(2, 1))
   wait(2s)
   expect counts(tab) == ["3 gold rings and 0 violet"] and shows_future(tab)
@@ -318,8 +307,7 @@ test "a tap shows a figure's rings until another figure is tapped, or the same o
 
 test "on a phone, a tapped figure's rings stay while the page is scrolled, and go with Undo" {
   set_time_limit(120s)
-  tab = open_on_touch_screen()
-  tab.resize(390, 760)
+  tab = open_game(:friends, b_is_threatened, screen: phone(390, 760))
   tab.finger_down(css("canvas"), 10.0, 400.0)
   tab.finger_move(css("canvas"), 10.0, 100.0)
   tab.finger_up()
@@ -349,8 +337,7 @@ test "on a phone, a tapped figure's rings stay while the page is scrolled, and g
 
 test "a swipe that starts on a figure only scrolls" {
   set_time_limit(120s)
-  tab = open_on_touch_screen()
-  tab.resize(390, 760)
+  tab = open_game(:friends, b_is_threatened, screen: phone(390, 760))
   tab.finger_down(figure(2, 1), 10.0, 10.0)
   expect not shows_future(tab)
   (across, down) = each((0.0, -100.0), (150.0, 0.0))
@@ -361,7 +348,7 @@ test "a swipe that starts on a figure only scrolls" {
 
 test "a tap on any figure gives its own count, even from behind the last one's, and keeps the line" {
   set_time_limit(120s)
-  tab = open_on_touch_screen()
+  tab = open_game(:friends, b_is_threatened, screen: touch_screen)
   tab.tap("Square 3")
   before = (tab.stored(:local, "game"), chosen_line(tab))
   thrown = throws_of("{b_is_threatened} 3/4")
@@ -397,8 +384,11 @@ test "a tap anywhere else ends the look, and does just what it would have done w
     "Look ahead",
     none,
   )
-  tab = open_on_touch_screen()
-  tab.resize(390, 1700)
+  tab = open_game(:friends, b_is_threatened, screen: Screen {
+    ..touch_screen,
+    width: 390,
+    height: 1700,
+  })
 
   var outcomes = List<(Text, Bool)>()
   for is_looking in [false, true] {
@@ -422,7 +412,7 @@ test "a tap anywhere else ends the look, and does just what it would have done w
 
 test "the slider has the pond again when the look ends, or when it's moved" {
   set_time_limit(120s)
-  tab = open_on_touch_screen(saved_game(:friends, "1/3"))
+  tab = open_game(:friends, "1/3", screen: touch_screen)
   is_moved_first = each(true, false)
   if is_moved_first { tab.type("Look ahead", "2") }
   tab.tap(figure(1, 6))
@@ -436,7 +426,7 @@ test "the slider has the pond again when the look ends, or when it's moved" {
 test "a tapped figure's rings go whenever the game changes" {
   set_time_limit(120s)
   change = each("thrown", "undone", "another tab", "played out")
-  tab = open_on_touch_screen()
+  tab = open_game(:friends, b_is_threatened, screen: touch_screen)
   tab.tap("Square 9")
   if change == "played out" { tab.tap("Throw") }
   tab.tap(figure(1, 5))
@@ -455,7 +445,7 @@ test "a tapped figure's rings go whenever the game changes" {
 
 test "the mouse and the keyboard have the pond while they're on a figure, even after a tap" {
   set_time_limit(120s)
-  tab = open_game(saved_game(:friends, b_is_threatened))
+  tab = open_game(:friends, b_is_threatened)
   tab.tap(figure(2, 1))
   if each(true, false) { tab.hover(figure(5, 1)) } else { tab.focus(figure(5, 1)) }
   wait(2s)
@@ -470,7 +460,7 @@ test "the mouse and the keyboard have the pond while they're on a figure, even a
 }
 
 test "How to play mentions the tap" {
-  tab = open_on_touch_screen()
+  tab = open_game(:friends, b_is_threatened, screen: touch_screen)
   tab.tap("How to play")
   expect tab.has_text(role(:dialog), "a figure, point at it, tap it,")
 }

@@ -1,7 +1,9 @@
 import json
-import test_tabs { BrowserTab, css, open_tab, wait }
-import ../helpers { chosen_line, open_game, open_on_phone, play, start_game, start_throw, touch }
+import test_tabs { BrowserTab, css, wait }
 import ../helpers/games { record_of, saved_game }
+import ../helpers/tabs {
+  Screen, chosen_line, desktop, open_game, open_page, phone, play, start_game, start_throw, touch,
+}
 import ../rules/puzzles { Puzzle }
 import ../rules/record { Record }
 
@@ -16,42 +18,40 @@ fn notices(tab: BrowserTab) -> Int {
 
 test "a lost puzzle says so once, covers nothing, and after Undo its hint can be thrown at once" {
   set_time_limit(120s)
-  (width, height, is_phone) = each((390, 700, true), (844, 390, true), (1280, 800, false))
-  harvest = saved_game(:puzzle(:harvest))
-  tab = if is_phone { open_on_phone(harvest, width, height) } else { open_game(harvest) }
+  screen = each(phone(390, 700), phone(844, 390), desktop)
+  tab = open_game(:puzzle(:harvest), screen: screen)
   play(tab, "1/3")
   pond = tab.bounding_box(css("canvas"))
-  for _ in 0..3 { press(tab, "Hint", is_phone) }
+  for _ in 0..3 { press(tab, "Hint", screen) }
   expect notices(tab) == 1 and tab.bounding_box(css("canvas")) == pond
 
   place = tab.bounding_box(css("*", text: notice))
-  expect place.y >= 0.0 and place.y + place.height <= F64(height)
+  expect place.y >= 0.0 and place.y + place.height <= F64(screen.height)
   for box in tab.bounding_boxes(css("canvas, .promise, .controls button, .tools button")) {
     expect not place.overlaps(box)
   }
 
-  press(tab, "Undo", is_phone)
+  press(tab, "Undo", screen)
   expect notices(tab) == 0
-  press(tab, "Hint", is_phone)
+  press(tab, "Hint", screen)
   expect chosen_line(tab) == "2/4"
-  press(tab, "Throw", is_phone)
+  press(tab, "Throw", screen)
   expect tab.stored(:local, "game") == saved_game(:puzzle(:harvest), "2/4")
 }
 
-fn press(tab: BrowserTab, target: Str, is_phone: Bool) {
-  if is_phone { touch(tab, target) } else { tab.click(target) }
+fn press(tab: BrowserTab, target: Str, screen: Screen) {
+  if screen.has_touch { touch(tab, target) } else { tab.click(target) }
 }
 
 test "the notice doesn't follow you into a new game, or outlast an Undo in another tab" {
   set_time_limit(120s)
-  tab = open_game(saved_game(:puzzle(:harvest), "1/3"))
+  tab = open_game(:puzzle(:harvest), "1/3")
   tab.click("Hint")
   expect notices(tab) == 1
   if each(true, false) {
     start_game(tab, "First meeting")
   } else {
-    other = open_tab("/")
-    other.set_frame_rate(2)
+    other = open_page()
     other.click("Undo")
     wait(100ms)
   }
@@ -60,7 +60,7 @@ test "the notice doesn't follow you into a new game, or outlast an Undo in anoth
 }
 
 test "the notice stays while you try lines, and the puzzle's brief is back after Undo" {
-  tab = open_game(saved_game(:puzzle(:harvest), "1/3"))
+  tab = open_game(:puzzle(:harvest), "1/3")
   for key in ["h", "down", "right", "escape"] { tab.press(key) }
 
   // An open tab keeps its game when the save is spoiled.
@@ -116,7 +116,7 @@ test "any change to the game ends the notice, and Hint brings it back only if it
   set_time_limit(240s)
   puzzle = each(Puzzle.pair, Puzzle.crosswind, Puzzle.harvest)
   lost = json.encode(record_of(:puzzle(puzzle), "1/3").answered())
-  tab = open_game(saved_game(:friends))
+  tab = open_game(:friends)
   for change in Change.all {
     tab.store(:local, "game", lost)
     expect notices(tab) == 0

@@ -1,9 +1,9 @@
-import test_tabs { BrowserTab, css, open_tab, role, wait }
-import ../helpers {
-  badge_of, chosen_line, click_cell, open_game, open_on_phone, picked, play, promised, start_game,
-  touch,
-}
+import test_tabs { BrowserTab, css, role, wait }
+import ../helpers/canvas { badge_of, click_cell }
 import ../helpers/games { b_is_threatened, b_is_won, saved_game }
+import ../helpers/tabs {
+  chosen_line, open_game, open_page, phone, picked, play, promised, start_game, touch,
+}
 import ../rules/puzzles { Puzzle }
 
 with test_tabs
@@ -15,7 +15,7 @@ fn plan(text: Str) -> Text { css(".plan", text: text) }
 
 test "a leaf's list has its five best plans, and the rest on request" {
   set_time_limit(120s)
-  tab = open_game(saved_game(:friends))
+  tab = open_game(:friends)
   expect list(tab) == ["Pick a leaf to see the plans that take it or save it."]
   tab.click("Pick B3")
   five = list(tab)
@@ -43,7 +43,7 @@ test "a leaf's list has its five best plans, and the rest on request" {
 
 test "choosing a plan chooses its first line, and leaves the game, the pick and the list alone" {
   set_time_limit(120s)
-  tab = open_game(saved_game(:friends))
+  tab = open_game(:friends)
   saved = tab.stored(:local, "game")
   tab.click("Pick B3")
   before = list(tab)
@@ -57,7 +57,7 @@ test "choosing a plan chooses its first line, and leaves the game, the pick and 
 
 test "a save that's chosen and thrown keeps the leaf afloat, and ends the pick" {
   set_time_limit(120s)
-  tab = open_game(saved_game(:friends, b_is_threatened))
+  tab = open_game(:friends, b_is_threatened)
   tab.click("Pick B3")
   tab.click("Show 1 more")
   expect list(tab) == [
@@ -85,7 +85,7 @@ test "a save that's chosen and thrown keeps the leaf afloat, and ends the pick" 
 }
 
 test "the takes come before the saves, and a group of five has no more to show" {
-  tab = open_game(saved_game(:friends, "9/5 9/3 1/5"))
+  tab = open_game(:friends, "9/5 9/3 1/5")
   tab.click("Pick K3")
   expect list(tab)[1..] == [
     "Take K3", "6/3 turn 7, gain 6",
@@ -97,7 +97,7 @@ test "the takes come before the saves, and a group of five has no more to show" 
 }
 
 test "the list says when a leaf is already due" {
-  tab = open_game(saved_game(:friends, "7/5 8/4 4/3 5/5"))
+  tab = open_game(:friends, "7/5 8/4 4/3 5/5")
   tab.click("Pick F3")
   expect list(tab) == [
     "F3 is already due to Gold on turn 6. Plans suppose that Violet throws nothing more.",
@@ -110,7 +110,7 @@ test "the list says when a leaf is already due" {
 
 test "against a rival, a leaf that's due may have no plan, and one that's won has no button" {
   set_time_limit(120s)
-  tab = open_game(saved_game(:duel(:otter), "{b_is_won} 9/3"))
+  tab = open_game(:duel(:otter), "{b_is_won} 9/3")
   expect tab.texts(css(".leaves button")) == ["A3", "C4", "D3", "E3", "F3", "G3", "J3", "K3"]
   tab.click("Pick K3")
   expect list(tab) == [
@@ -120,7 +120,7 @@ test "against a rival, a leaf that's due may have no plan, and one that's won ha
 
 test "the pick ends when it's made again, at Escape, and at any change to the game" {
   set_time_limit(120s)
-  tab = open_game(saved_game(:friends, b_is_threatened))
+  tab = open_game(:friends, b_is_threatened)
   tab.click("Pick B3")
   expect picked(tab) == ["B3"]
   match each("again", "escape", "new game", "another tab", "missed throw") {
@@ -139,9 +139,8 @@ test "the pick ends when it's made again, at Escape, and at any change to the ga
 
 test "each tab has its own pick, and a throw in one ends them both" {
   set_time_limit(120s)
-  first = open_game(saved_game(:friends, b_is_threatened))
-  second = open_tab("/")
-  second.set_frame_rate(2)
+  first = open_game(:friends, b_is_threatened)
+  second = open_page()
   first.click("Pick B3")
   second.click("Pick K3")
   expect picked(first) == ["B3"] and picked(second) == ["K3"]
@@ -150,7 +149,7 @@ test "each tab has its own pick, and a throw in one ends them both" {
 }
 
 test "a click on a leaf in the pond still aims, and neither that nor Hint moves the pick" {
-  tab = open_game(saved_game(:friends, b_is_threatened))
+  tab = open_game(:friends, b_is_threatened)
   tab.click("Pick K3")
   click_cell(tab, 4, 2)
   expect chosen_line(tab) == "3/4" and picked(tab) == ["K3"]
@@ -160,7 +159,7 @@ test "a click on a leaf in the pond still aims, and neither that nor Hint moves 
 
 test "the keyboard can pick a leaf, choose a plan and throw it" {
   set_time_limit(120s)
-  tab = open_game(saved_game(:friends, b_is_threatened))
+  tab = open_game(:friends, b_is_threatened)
   tab.focus("Stride 5")
   for key in ["tab", "tab", "enter"] { tab.press(key) }
   expect picked(tab) == ["B3"]
@@ -172,14 +171,14 @@ test "the keyboard can pick a leaf, choose a plan and throw it" {
 }
 
 test "a puzzle has no picking, even in a tab that had a pick" {
-  tab = open_game(saved_game(:friends, b_is_threatened))
+  tab = open_game(:friends, b_is_threatened)
   tab.click("Pick K3")
   tab.store(:local, "game", saved_game(:puzzle(:cancel)))
   expect tab.has_text(css(".prompt"), "Calm the water") and tab.count(css(".planner")) == 0
 }
 
 test "How to play explains plans" {
-  tab = open_game(saved_game(:friends))
+  tab = open_game(:friends)
   tab.click("How to play")
   expect tab.has_text(role(:dialog), "a plan's gain is what it adds to your final lead")
 }
@@ -199,7 +198,7 @@ fn expect_in_view(tab: BrowserTab, width: Int, height: Int) {
 test "on a phone, either way up, a leaf is picked and saved with the whole pond in view" {
   set_time_limit(120s)
   (width, height) = each((844, 390), (390, 760), (390, 700))
-  tab = open_on_phone(saved_game(:friends, b_is_threatened), width, height)
+  tab = open_game(:friends, b_is_threatened, screen: phone(width, height))
   pond = tab.bounding_box(css("canvas"))
   expect_in_view(tab, width, height)
 
@@ -223,7 +222,7 @@ test "on a phone, either way up, a leaf is picked and saved with the whole pond 
 test "on a phone, the last plan is reached by swiping the list, and the pond stays put" {
   set_time_limit(120s)
   (width, height) = each((844, 390), (390, 760), (390, 700))
-  tab = open_on_phone(saved_game(:friends, b_is_threatened), width, height)
+  tab = open_game(:friends, b_is_threatened, screen: phone(width, height))
   touch(tab, "Pick B3")
   for _ in 0..3 {
     tab.finger_down(css(".plans"), 50.0, 130.0)
@@ -244,7 +243,7 @@ test "on a phone, a long prompt or a long sentence leaves everything in view" {
     (saved_game(:friends, "6/4 4/4 4/5 4/5 6/5 9/3 8/4 5/5 8/4"), ".promise"),
     (saved_game(:puzzle(:meet)), ".prompt"),
   )
-  tab = open_on_phone(saved, width, height)
+  tab = open_page(saved, screen: phone(width, height))
   touch(tab, "Square 5")
   expect tab.texts(css(longest))[0].size > 100
   expect_in_view(tab, width, height)
@@ -261,7 +260,7 @@ fn begin_plan_by_touch(tab: BrowserTab) {
 test "on a phone, either way up, a reminder is chosen and thrown with the whole pond in view" {
   set_time_limit(120s)
   (width, height) = each((844, 390), (390, 760), (390, 700))
-  tab = open_on_phone(saved_game(:friends), width, height)
+  tab = open_game(:friends, screen: phone(width, height))
   pond = tab.bounding_box(css("canvas"))
   begin_plan_by_touch(tab)
   expect tab.is_visible("Turn 3") and tab.is_visible("Finish B3")
@@ -279,7 +278,7 @@ test "on a phone, either way up, a reminder is chosen and thrown with the whole 
 
 test "on a phone, a reminder stays put while the list under it is swiped" {
   set_time_limit(120s)
-  tab = open_on_phone(saved_game(:friends), 844, 390)
+  tab = open_game(:friends, screen: phone(844, 390))
   begin_plan_by_touch(tab)
   place = tab.bounding_box(css(".reminder"))
   touch(tab, "Pick B3")
@@ -294,7 +293,7 @@ test "on a phone, a reminder stays put while the list under it is swiped" {
 test "on a small phone on its side, a stone is thrown with the whole pond and every leaf in view" {
   set_time_limit(120s)
   (width, height) = each((568, 320), (600, 360))
-  tab = open_on_phone(saved_game(:friends), width, height)
+  tab = open_game(:friends, screen: phone(width, height))
   expect_in_view(tab, width, height)
   expect tab.count(css(".leaves button")) == 10
   for target in ["Square 7", "Stride 4", "Throw"] { touch(tab, target) }
@@ -303,7 +302,7 @@ test "on a small phone on its side, a stone is thrown with the whole pond and ev
 
 test "on a small phone on its side, a long brief leaves all of Throw in view" {
   (puzzle, width, height) = each((Puzzle.meet, 667, 375), (Puzzle.crosswind, 640, 360))
-  expect_in_view(open_on_phone(saved_game(:puzzle(puzzle)), width, height), width, height)
+  expect_in_view(open_game(:puzzle(puzzle), screen: phone(width, height)), width, height)
 }
 
 // Whether the list has all of this plan in it, above the fade at its foot.
@@ -315,7 +314,7 @@ fn shows_whole(tab: BrowserTab, text: Str) -> Bool {
 test "on a short phone on its side, a reminder leaves room for the sentence and for each plan" {
   set_time_limit(120s)
   (width, height) = each((750, 292), (800, 280), (568, 320))
-  tab = open_on_phone(saved_game(:friends), width, height)
+  tab = open_game(:friends, screen: phone(width, height))
   tab.tap("Pick B3")
   play(tab, "7/4")
   play(tab, "9/3")

@@ -1,8 +1,8 @@
-import test_tabs { BrowserTab, becomes_true, css, open_tab, role, wait }
-import ../helpers {
-  choose_line, chosen_line, open_game, picked, play, promised, start_game, start_throw,
-}
+import test_tabs { BrowserTab, becomes_true, css, role, wait }
 import ../helpers/games { saved_game }
+import ../helpers/tabs {
+  choose_line, chosen_line, open_game, open_page, picked, play, promised, start_game, start_throw,
+}
 
 with test_tabs
 
@@ -20,7 +20,7 @@ fn throw_plan(tab: BrowserTab, leaf: Str, plan: Str) {
 
 // Gold has thrown the first line of 7/4 then 3/3, and it's Violet's turn.
 fn open_with_plan() -> BrowserTab {
-  tab = open_game(saved_game(:friends))
+  tab = open_game(:friends)
   throw_plan(tab, "B3", "7/4 then 3/3 turn 4, gain 9")
   tab
 }
@@ -52,7 +52,7 @@ test "against a rival, the reminder is for the picked leaf, however the line was
     ("C4", []),
     (none, []),
   )
-  tab = open_game(saved_game(:duel(:duckling)))
+  tab = open_game(:duel(:duckling))
   if leaf is some(label) { tab.click("Pick {label}") }
   start_throw(tab, "8/4")
 
@@ -78,7 +78,7 @@ test "in a game for two, each side has its own reminder" {
 
 test "a plan that wasn't shown is remembered, and stays through picks, lines, Escape and the slider" {
   set_time_limit(120s)
-  tab = open_game(saved_game(:friends))
+  tab = open_game(:friends)
   tab.click("Pick B3")
   play(tab, "9/5")
   play(tab, "9/3")
@@ -110,8 +110,7 @@ test "another tab has no reminder, and the saved game is only its throws" {
   set_time_limit(120s)
   first = open_with_plan()
   play(first, "9/3")
-  second = open_tab("/")
-  second.set_frame_rate(2)
+  second = open_page()
   expect second.is_visible("Turn 3") and reminder(second).is_empty() and reminder(first) == finish_b
   expect first.stored(:local, "game") == saved_game(:friends, "7/4 9/3")
 }
@@ -133,8 +132,7 @@ test "Undo, a reload or a change from another tab drops both sides' reminders" {
       tab.set_frame_rate(2)
     }
     "another tab" => {
-      other = open_tab("/")
-      other.set_frame_rate(2)
+      other = open_page()
       other.click("Undo")
       play(other, "9/3")
     }
@@ -153,8 +151,7 @@ test "Undo, a reload or a change from another tab drops both sides' reminders" {
 test "a throw in another tab drops the reminder that it would have made due" {
   set_time_limit(120s)
   first = open_with_plan()
-  second = open_tab("/")
-  second.set_frame_rate(2)
+  second = open_page()
   play(second, "9/3")
   for tab in [first, second] { expect tab.is_visible("Turn 3") and reminder(tab).is_empty() }
 }
@@ -203,7 +200,7 @@ test "choosing a reminder, by mouse or keyboard, leaves the game and the pick al
 
 test "a reminder doesn't need anything to be saved" {
   set_time_limit(120s)
-  tab = open_game(saved_game(:friends))
+  tab = open_game(:friends)
   tab.set_storage_full(true)
   tab.click("Pick B3")
   play(tab, "7/4")
@@ -212,7 +209,7 @@ test "a reminder doesn't need anything to be saved" {
 }
 
 test "How to play mentions reminders" {
-  tab = open_game(saved_game(:friends))
+  tab = open_game(:friends)
   tab.click("How to play")
   expect tab.has_text(role(:dialog), "a reminder at the top of the plans offers the second")
 }

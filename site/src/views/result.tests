@@ -1,13 +1,13 @@
 import test_tabs { BrowserTab, css, role, wait }
-import ../helpers { chosen_line, open_game, play, start_game, start_throw }
-import ../helpers/games { b_is_threatened, quiet_game, saved_game }
+import ../helpers/games { b_is_threatened, quiet_game }
+import ../helpers/tabs { chosen_line, open_game, play, start_game, start_throw }
 import ../rules/puzzles { Puzzle }
 import ../rules/stones { Side }
 
 with test_tabs
 
 test "the last stone ends the game, and Play again deals another" {
-  tab = open_game(saved_game(:friends, quiet_game(19)))
+  tab = open_game(:friends, quiet_game(19))
   expect not tab.is_visible("Play again")
   play(tab, "9/3")
   expect tab.texts(css(".prompt")) == ["Gold wins. Gold 3, Violet 0."]
@@ -20,7 +20,7 @@ test "the last stone ends the game, and Play again deals another" {
 }
 
 test "a double click on Play again throws no stone in the new game" {
-  tab = open_game(saved_game(:friends, quiet_game(19)))
+  tab = open_game(:friends, quiet_game(19))
   play(tab, "9/3")
   tab.double_click("Play again")
   wait(5s)
@@ -28,7 +28,7 @@ test "a double click on Play again throws no stone in the new game" {
 }
 
 test "a meeting three turns after the last stone levels the game, which is a draw" {
-  tab = open_game(saved_game(:friends, "{quiet_game(16)} 4/3 5/5 6/4"))
+  tab = open_game(:friends, "{quiet_game(16)} 4/3 5/5 6/4")
   start_throw(tab, "6/4")
   wait(2s)
   expect tab.texts(css(".prompt")) == ["The stones are gone, and the rings roll on…"]
@@ -40,7 +40,7 @@ test "a meeting three turns after the last stone levels the game, which is a dra
 }
 
 test "Violet wins with one red leaf against one green" {
-  tab = open_game(saved_game(:friends, "{quiet_game(16)} 2/3 1/5 1/3"))
+  tab = open_game(:friends, "{quiet_game(16)} 2/3 1/5 1/3")
   play(tab, "6/5")
   expect tab.texts(css(".result.violet :is(h2, p)")) == ["Violet wins", "Gold 3, Violet 4."]
   expect tab.texts(css(".points")) == ["3", "4"] and tab.texts(css(".violet .won .leaf")) == ["C4"]
@@ -56,7 +56,7 @@ test "a duel is lost, drawn or won by its last stone, and only a win marks the r
     ("4/4", "A draw", "You 3, Otter 3."),
     ("2/4", "You win", "You 6, Otter 3."),
   )
-  tab = open_game(saved_game(:duel(:otter), quiet_game(18)))
+  tab = open_game(:duel(:otter), quiet_game(18))
   play(tab, line)
   wait(5s)
   expect tab.texts(css(".result :is(h2, p)")) == [verdict, score]
@@ -68,7 +68,7 @@ test "a duel is lost, drawn or won by its last stone, and only a win marks the r
 }
 
 test "a new game that's begun while a stone is in the air has nothing of the old one" {
-  tab = open_game(saved_game(:friends, quiet_game(19)))
+  tab = open_game(:friends, quiet_game(19))
   start_throw(tab, "9/3")
   start_game(tab, "Heron")
   wait(5s)
@@ -77,7 +77,7 @@ test "a new game that's begun while a stone is in the air has nothing of the old
 }
 
 test "closing the menu keeps the game, and the player is warned of a meeting" {
-  tab = open_game(saved_game(:friends, b_is_threatened))
+  tab = open_game(:friends, b_is_threatened)
   tab.click("New game")
   expect tab.has_text(role(:dialog), "This will replace the game")
   tab.click("Cancel")
@@ -87,7 +87,7 @@ test "closing the menu keeps the game, and the player is warned of a meeting" {
 
 test "a puzzle is failed, tried again and solved, and only then marked as won" {
   set_time_limit(120s)
-  tab = open_game(saved_game(:friends))
+  tab = open_game(:friends)
   tab.click("Learn with a puzzle")
   wait(5s)
   expect tab.is_disabled("Undo") and tab.has_text(css(".prompt"), "First meeting")
@@ -106,7 +106,7 @@ test "a puzzle is failed, tried again and solved, and only then marked as won" {
 
 test "a hint says when a puzzle is lost, and after Undo the hints solve it" {
   set_time_limit(120s)
-  tab = open_game(saved_game(:puzzle(:crosswind)))
+  tab = open_game(:puzzle(:crosswind))
   play(tab, "1/3")
   tab.click("Hint")
   expect tab.has_text(css(".prompt"), "No line can solve it") and tab.is_disabled("Throw")
@@ -122,7 +122,7 @@ test "a hint says when a puzzle is lost, and after Undo the hints solve it" {
 
 test "Crosswind's rival throws as its brief says" {
   set_time_limit(120s)
-  tab = open_game(saved_game(:puzzle(:crosswind)))
+  tab = open_game(:puzzle(:crosswind))
   expect tab.has_text(
     css(".prompt"),
     "square 8 with stride 3, and then from square 9 with stride 5.",
@@ -138,7 +138,7 @@ test "Crosswind's rival throws as its brief says" {
 
 test "the hints solve Harvest, and say when its first throw has lost it" {
   set_time_limit(120s)
-  tab = open_game(saved_game(:puzzle(:harvest)))
+  tab = open_game(:puzzle(:harvest))
   play(tab, "1/3")
   tab.click("Hint")
   expect tab.has_text(css(".prompt"), "No line can solve it") and tab.is_disabled("Throw")
@@ -155,7 +155,7 @@ test "the hints solve Harvest, and say when its first throw has lost it" {
 
 test "being ahead doesn't win a puzzle, if a leaf is missing or the rival has one" {
   (line, score) = each(("1/4", "You 3, Rival 0."), ("2/4", "You 6, Rival 3."))
-  tab = open_game(saved_game(:puzzle(:tables)))
+  tab = open_game(:puzzle(:tables))
   play(tab, line)
   expect tab.texts(css(".prompt")) == ["Not quite. {score}"]
   expect tab.is_visible("Try again") and tab.stored(:local, "wins") is none
@@ -167,7 +167,7 @@ fn colors(tab: BrowserTab) -> List<Text> {
 }
 
 test "a draw's card is in neither side's color" {
-  tab = open_game(saved_game(:friends, "{quiet_game(16)} 4/3 5/5 6/4 6/4"))
+  tab = open_game(:friends, "{quiet_game(16)} 4/3 5/5 6/4 6/4")
   expect tab.texts(css(".result :is(h2, p)")) == ["A draw", "Gold 3, Violet 3."]
   expect colors(tab).is_empty()
 }
@@ -180,7 +180,7 @@ test "a puzzle's card is in Gold's color if it's solved, and otherwise in neithe
     (Puzzle.cancel, "1/3", "Not quite", "You 0, Rival 6."),
     (Puzzle.cancel, "5/4", "Solved", "You 0, Rival 0."),
   )
-  tab = open_game(saved_game(:puzzle(puzzle)))
+  tab = open_game(:puzzle(puzzle))
   play(tab, line)
   expect tab.texts(css(".result :is(h2, p)")) == [verdict, score]
   expect if verdict == "Solved" { colors(tab) == ["gold"] } else { colors(tab).is_empty() }

@@ -1,31 +1,5 @@
-import test_tabs { BrowserTab, TestColor, css, open_blank_tab, wait }
-import ./helpers/games { throw_of }
-
-// Opens the page with a saved game, and with few frames so that waiting is cheap.
-pub fn open_game(saved: Str) -> BrowserTab {
-  tab = open_blank_tab()
-  tab.store(:local, "game", saved)
-  tab.visit("/")
-  tab.set_frame_rate(2)
-  tab
-}
-
-pub fn open_on_phone(saved: Str, width: Int, height: Int) -> BrowserTab {
-  tab = open_blank_tab()
-  tab.add_touch_screen()
-  tab.resize(width, height, pixel_ratio: 3.0)
-  tab.store(:local, "game", saved)
-  tab.visit("/")
-  tab.set_frame_rate(2)
-  tab
-}
-
-// Unlike `tap`, this doesn't scroll to its target, and it hits whatever is on top there.
-pub fn touch(tab: BrowserTab, target: Str) {
-  box = tab.bounding_box(target)
-  tab.finger_down(css("html"), box.x + box.width / 2.0, box.y + box.height / 2.0)
-  tab.finger_up()
-}
+// Pointing at the pond's cells, and reading what's painted there.
+import test_tabs { BrowserTab, TestColor, css, wait }
 
 // The canvas's pixel at the middle of a cell. Gold's bank is column -1.
 fn pixel_of(
@@ -82,38 +56,6 @@ pub fn painted_row(tab: BrowserTab, row: Int) -> Text {
 
   symbols
 }
-
-pub fn choose_line(tab: BrowserTab, line: Str) {
-  throw = throw_of(line)
-  tab.click("Square {throw.row + 1}")
-  tab.click("Stride {throw.stride}")
-}
-
-pub fn start_throw(tab: BrowserTab, line: Str) {
-  choose_line(tab, line)
-  tab.click("Throw")
-}
-
-// Throws, and waits for all that follows.
-pub fn play(tab: BrowserTab, line: Str) {
-  start_throw(tab, line)
-  wait(10s)
-}
-
-// The line whose buttons are pressed. With no square chosen, it's just the stride.
-pub fn chosen_line(tab: BrowserTab) -> Text {
-  tab.texts(css(".controls [aria-pressed=true]")).join("/")
-}
-
-pub fn start_game(tab: BrowserTab, title: Str) {
-  tab.click("New game")
-  tab.click(css(".choice", showing: title))
-}
-
-// The leaf whose button is pressed, if any is.
-pub fn picked(tab: BrowserTab) -> List<Text> { tab.texts(css(".leaves [aria-pressed=true]")) }
-
-pub fn promised(tab: BrowserTab) -> Text { tab.texts(css(".promise")).join("") }
 
 // The color of the figure on a leaf's badge: g for gold, v for violet, or a dot if it has no badge.
 pub fn badge_of(tab: BrowserTab, column: Int, row: Int) -> Str {
