@@ -1,22 +1,21 @@
 #!/usr/bin/env node
 // A result card's heading, border and glow are in a side's color only when that side has won.
 import assert from "node:assert/strict";
+import { quietGame } from "./support/games.mjs";
 import { withPage } from "./support/page.mjs";
 
 const gold = [255, 201, 92], violet = [201, 162, 255], neutral = [185, 194, 194];
 
-// Gold is 3 points ahead after these, with two stones left on each side.
-const quiet = [[7, 3], [9, 3], ...Array(7).fill([[1, 3], [9, 3]]).flat()];
-const draw = [...quiet, [4, 3], [5, 5], [6, 4], [6, 4]];
+const draw = `${quietGame(16)} 4/3 5/5 6/4 6/4`;
 
 const endings = [
-  ["friends", [...quiet, [1, 3], [9, 3], [1, 3], [9, 3]], "Gold wins", gold],
-  ["friends", [...quiet, [2, 3], [1, 5], [1, 3], [6, 5]], "Violet wins", violet],
+  ["friends", quietGame(20), "Gold wins", gold],
+  ["friends", `${quietGame(16)} 2/3 1/5 1/3 6/5`, "Violet wins", violet],
   ["friends", draw, "A draw", neutral],
   [{ duel: "otter" }, draw, "A draw", neutral],
-  [{ puzzle: "cancel" }, [[3, 4], [5, 3], [5, 4]], "Solved", gold],
-  [{ puzzle: "cancel" }, [[3, 4], [5, 3], [1, 3]], "Not quite", neutral],
-  [{ puzzle: "tables" }, [[9, 4], [6, 5], [6, 4], [1, 4]], "Not quite", neutral],
+  [{ puzzle: "cancel" }, "3/4 5/3 5/4", "Solved", gold],
+  [{ puzzle: "cancel" }, "3/4 5/3 1/3", "Not quite", neutral],
+  [{ puzzle: "tables" }, "9/4 6/5 6/4 1/4", "Not quite", neutral],
 ];
 
 // The card's heading, and the red, green and blue of that, of its border and of its glow.
@@ -32,8 +31,8 @@ function readCard() {
 }
 
 await withPage(async (page) => {
-  for (const [mode, lines, verdict, color] of endings) {
-    await page.open(mode, lines);
+  for (const [mode, thrown, verdict, color] of endings) {
+    await page.open(mode, thrown);
     assert.deepEqual(await page.run(readCard), [verdict, color, color, color]);
   }
 });

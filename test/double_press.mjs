@@ -22,8 +22,8 @@ function readGame() {
   };
 }
 
-async function openPond(page, lines) {
-  await page.open("friends", lines);
+async function openPond(page, opening = "") {
+  await page.open("friends", opening);
   await page.run(() => {
     window.heard = [];
     for (const name of ["click", "dblclick"]) addEventListener(name, () => heard.push(name));
@@ -69,7 +69,7 @@ async function checkComparingTwoLines(page) {
     [doubleClick, 0, { chosen: null, thrown: ["5/3"] }],
     [doubleTap, 15, { chosen: "6/3", thrown: [] }],
   ]) {
-    await openPond(page, []);
+    await openPond(page);
 
     // The seventh column's very middle is where stride 3 gives way to stride 4.
     const { x, y } = await page.run(placeOf, 6.75, 5);
@@ -95,8 +95,8 @@ const neighbors = [
 ];
 
 // What each press chooses is found by making the two as separate clicks.
-async function checkNeighbors(page, doublePress, lines) {
-  await openPond(page, lines);
+async function checkNeighbors(page, doublePress, opening) {
+  await openPond(page, opening);
   const before = (await page.run(readGame)).thrown;
   const pairs = [];
   for (const cells of neighbors) {
@@ -114,7 +114,7 @@ async function checkNeighbors(page, doublePress, lines) {
 
   assert.ok(pairs.some(({ isSame }) => isSame) && pairs.some(({ isSame }) => !isSame));
   for (const { places, chosen, isSame } of pairs) {
-    await openPond(page, lines);
+    await openPond(page, opening);
     await doublePress(page, ...places);
     const expected = isSame
       ? { chosen: null, thrown: [...before, chosen[0]] }
@@ -125,7 +125,7 @@ async function checkNeighbors(page, doublePress, lines) {
 
 // A double click throws nothing if something has come between its presses and their line.
 async function checkInterruptions(page) {
-  await openPond(page, []);
+  await openPond(page);
   const [here, below] = [await page.run(placeOf, 3, 5), await page.run(placeOf, 3, 6)];
   const key = (name) => page.send("Input.dispatchKeyEvent", { type: "keyDown", key: name });
   const turnPlayed = () => page.until(() => document.querySelector(".aiming") !== null);
@@ -171,7 +171,7 @@ async function checkInterruptions(page) {
 
   const wrong = [];
   for (const [name, steps] of Object.entries(interruptions)) {
-    await openPond(page, []);
+    await openPond(page);
     const thrown = await steps();
     await hear(page, "click", "click", "dblclick");
     if ((await page.run(readGame)).thrown.join() !== thrown.join()) wrong.push(name);
@@ -182,11 +182,11 @@ async function checkInterruptions(page) {
 
 await withPage(async (page) => {
   await checkComparingTwoLines(page);
-  for (const lines of [[], [[1, 3]]]) {
+  for (const opening of ["", "1/3"]) {
     await page.resize(390, 700, { touch: true });
-    await checkNeighbors(page, doubleTap, lines);
+    await checkNeighbors(page, doubleTap, opening);
     await page.resize(1280, 800, { touch: false });
-    await checkNeighbors(page, doubleClick, lines);
+    await checkNeighbors(page, doubleClick, opening);
   }
 
   await checkInterruptions(page);

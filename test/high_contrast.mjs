@@ -76,7 +76,7 @@ function countStones() {
 }
 
 async function choosePlan(page) {
-  await page.open("friends", [[7, 3], [9, 3], [1, 3]]);
+  await page.open("friends", "7/3 9/3 1/3");
   for (const label of ["Pick B3", "2/4"]) await page.press(label);
 }
 
@@ -96,16 +96,16 @@ async function checkPlansAndStones(page, theme) {
 const screens = {
   "a chosen plan": choosePlan,
   async "a chosen reminder"(page) {
-    await page.open("friends", []);
+    await page.open("friends");
     for (const label of ["Pick B3", "7/4", "Throw", "Square 9", "Stride 3", "Throw", "3/3"]) {
       await page.press(label);
     }
   },
   async "a lost puzzle"(page) {
-    await page.open({ puzzle: "harvest" }, [[1, 3]]);
+    await page.open({ puzzle: "harvest" }, "1/3");
     await page.press("Hint");
   },
-  "a result": (page) => page.open({ puzzle: "harvest" }, [[2, 4], [6, 3], [7, 4]]),
+  "a result": (page) => page.open({ puzzle: "harvest" }, "2/4 6/3 7/4"),
 };
 
 async function pointAt(page, selector) {

@@ -2,6 +2,7 @@
 // On a phone on its side, all that a turn needs is wholly in view, and nothing overlaps, whatever
 // the prompt, the sentence or a reminder says.
 import assert from "node:assert/strict";
+import { quietGame } from "./support/games.mjs";
 import { withPage } from "./support/page.mjs";
 
 // These are the limits' corners, common phones, and both sides of each place where the styles change.
@@ -22,21 +23,19 @@ const longestWords = {
 };
 
 async function beginPlan(page, ...answer) {
-  await page.open("friends", []);
+  await page.open("friends");
   for (const label of ["Pick B3", "7/4", "Throw", ...answer, "Throw"]) await page.press(label);
 }
 
-async function showCard(page, mode, lines) {
-  await page.open(mode, lines);
+async function showCard(page, mode, thrown) {
+  await page.open(mode, thrown);
   await page.until(() => document.querySelector(".result") !== null);
   await page.run(() => document.getAnimations().forEach((animation) => animation.finish()));
 }
 
-const quiet = [[7, 3], [9, 3], ...Array(9).fill([[1, 3], [9, 3]]).flat()];
-
 const screens = {
   async "a duel with a leaf picked"(page) {
-    await page.open({ duel: "duckling" }, []);
+    await page.open({ duel: "duckling" });
     await page.press("Pick B3");
   },
   async "a reminder"(page) {
@@ -47,9 +46,9 @@ const screens = {
     await beginPlan(page, "Square 2", "Stride 4");
     await page.press("Pick K3");
   },
-  "the longest brief": (page) => page.open({ puzzle: "meet" }, []),
-  "a duel's card": (page) => showCard(page, { duel: "duckling" }, quiet),
-  "the widest card": (page) => showCard(page, { puzzle: "harvest" }, [[2, 4], [6, 3], [7, 4]]),
+  "the longest brief": (page) => page.open({ puzzle: "meet" }),
+  "a duel's card": (page) => showCard(page, { duel: "duckling" }, quietGame(20)),
+  "the widest card": (page) => showCard(page, { puzzle: "harvest" }, "2/4 6/3 7/4"),
 };
 
 // Gives what's wrong with the page as it is, and with the longest words in it.

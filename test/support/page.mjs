@@ -6,6 +6,7 @@ import { mkdtemp, readFile, rm } from "node:fs/promises";
 import { createServer } from "node:http";
 import { tmpdir } from "node:os";
 import { extname, join } from "node:path";
+import { savedGame } from "./games.mjs";
 
 const types = { ".html": "text/html", ".js": "text/javascript", ".css": "text/css" };
 
@@ -50,10 +51,9 @@ function pageOf(send, address) {
     while (!(await run(condition, ...values))) await new Promise((wake) => setTimeout(wake, 20));
   }
 
-  // Loads the page afresh, on the deal of seed 1. A throw is a square, from 1, and a stride.
-  async function open(mode, lines) {
-    const throws = lines.map(([square, stride]) => ({ row: square - 1, stride }));
-    const saved = JSON.stringify(JSON.stringify({ mode, seed: 1, throws }));
+  // Loads the page afresh, after throws such as "7/3 9/3".
+  async function open(mode, thrown = "") {
+    const saved = JSON.stringify(savedGame(mode, thrown));
     const source = `localStorage.setItem("game", ${saved})`;
     const script = await send("Page.addScriptToEvaluateOnNewDocument", { source });
     await send("Page.navigate", { url: address });
