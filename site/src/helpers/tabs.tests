@@ -71,3 +71,5 @@ pub fn start_game(tab: BrowserTab, title: Str) {
 pub fn picked(tab: BrowserTab) -> List<Text> { tab.texts(css(".leaves [aria-pressed=true]")) }
 
 pub fn promised(tab: BrowserTab) -> Text { tab.texts(css(".promise")).join("") }
+
+pub fn plan_button(text: Str) -> Text { css(".plan", text: text) }

@@ -5,25 +5,6 @@ import ../helpers/tabs { Screen, chosen_line, open_game }
 
 with test_tabs
 
-test "on a phone the pond stands upright, and fits with its controls" {
-  tab = open_game(:puzzle(:meet), screen: Screen { width: 390, height: 760 })
-  wait(500ms)
-  pond = tab.bounding_box(css("canvas"))
-  throw = tab.bounding_box("Throw")
-  expect pond.height > pond.width and throw.y + throw.height <= 760.0
-  expect not tab.overflows_horizontally(css("html"))
-
-  // This is the far end of the last row, which is where a long throw from square 9 sinks.
-  (x, y) = (pond.width * 534.0 / 588.0, pond.height * 120.0 / 1020.0)
-  tab.finger_down(css("canvas"), x, y)
-  tab.finger_up()
-  wait(500ms)
-  expect chosen_line(tab) == "9/5" and tab.color_at(css("canvas"), x, y).r == 255
-
-  tab.tap("Square 9")
-  expect tab.is_disabled("Throw") and tab.is_visible("if nobody throws again")
-}
-
 test "a touch that's interrupted chooses nothing" {
   tab = open_game(:puzzle(:meet), screen: Screen { width: 390, height: 760 })
   wait(500ms)

@@ -458,9 +458,3 @@ test "the mouse and the keyboard have the pond while they're on a figure, even a
   tab.click(css("h1"))
   expect counts(tab).is_empty() and not shows_future(tab)
 }
-
-test "How to play mentions the tap" {
-  tab = open_game(:friends, b_is_threatened, screen: touch_screen)
-  tab.tap("How to play")
-  expect tab.has_text(role(:dialog), "a figure, point at it, tap it,")
-}

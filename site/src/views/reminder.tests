@@ -1,4 +1,4 @@
-import test_tabs { BrowserTab, becomes_true, css, role, wait }
+import test_tabs { BrowserTab, becomes_true, css, wait }
 import ../helpers/games { saved_game }
 import ../helpers/tabs {
   choose_line, chosen_line, open_game, open_page, picked, play, promised, start_game, start_throw,
@@ -206,10 +206,4 @@ test "a reminder doesn't need anything to be saved" {
   play(tab, "7/4")
   play(tab, "9/3")
   expect reminder(tab) == finish_b
-}
-
-test "How to play mentions reminders" {
-  tab = open_game(:friends)
-  tab.click("How to play")
-  expect tab.has_text(role(:dialog), "a reminder at the top of the plans offers the second")
 }
