@@ -67,3 +67,9 @@ pub fn badge_of(tab: BrowserTab, column: Int, row: Int) -> Str {
     "."
   }
 }
+
+// The pond has a pale frame while it shows a turn that hasn't happened.
+pub fn shows_future(tab: BrowserTab) -> Bool {
+  wait(1500ms)
+  tab.color_at(css("canvas"), 200.0, 1.0).r > 150
+}

@@ -1,7 +1,8 @@
-import test_tabs { BrowserTab, css, wait }
-import ../helpers/canvas { color_near, point_at_cell }
+import test_tabs { BrowserTab, TestColor, css, wait }
+import ../helpers/canvas { badge_of, color_near, point_at_cell }
+import ../helpers/figures { figure }
 import ../helpers/games { b_is_threatened }
-import ../helpers/tabs { Screen, chosen_line, open_game }
+import ../helpers/tabs { Screen, chosen_line, open_game, start_throw }
 
 with test_tabs
 
@@ -72,9 +73,42 @@ test "a figure that's looked at has the rings to itself, and the pick then has t
   tab.click("Pick B3")
 
   // On turn 4, J has Violet's ring round (11, 8), which passes through (11, 5).
-  tab.hover(css("tbody tr:nth-child(9) > :nth-child(2) .wave"))
+  tab.hover(figure(9, 1))
   wait(1s)
   expect color_near(tab, 11, 5).r > 100 and color_near(tab, 6, 0).r < 100
   tab.hover(css("h1"))
   expect lit_rings(tab) == [true, true, false, false, true, true]
+}
+
+test "a leaf with a meeting has a halo in its winner's color" {
+  tab = open_game(:friends, b_is_threatened)
+  wait(500ms)
+  expect color_near(tab, 4, 2, down: 36.0) is TestColor { r: 255, g: 201, b: 92, .. }
+  expect color_near(tab, 11, 2, down: 36.0).r < 100
+}
+
+test "a leaf has a badge, in its wave's color, only while a turn plays or you look ahead" {
+  set_time_limit(120s)
+
+  // One of Violet's rings is passing under J now, another will on turn 4, and one of Gold's on
+  // turn 5.
+  tab = open_game(:friends, b_is_threatened)
+  wait(500ms)
+  expect badge_of(tab, 9, 6) == "."
+
+  for (ahead, badge) in [("1", "v"), ("2", "g"), ("0", ".")] {
+    tab.type("Look ahead", ahead)
+    wait(1s)
+    expect badge_of(tab, 9, 6) == badge
+  }
+
+  tab.hover(figure(9, 2))
+  wait(1s)
+  expect badge_of(tab, 9, 6) == "g"
+
+  start_throw(tab, "1/5")
+  wait(1s)
+  expect badge_of(tab, 9, 6) == "v"
+  wait(5s)
+  expect badge_of(tab, 9, 6) == "."
 }
