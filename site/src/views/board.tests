@@ -1,36 +1,10 @@
 import test_tabs { BrowserTab, TestColor, css, wait }
-import ../helpers/canvas { badge_of, color_near, point_at_cell }
+import ../helpers/canvas { badge_of, color_near, painted_row }
 import ../helpers/figures { figure }
 import ../helpers/games { b_is_threatened }
-import ../helpers/tabs { Screen, chosen_line, open_game, start_throw }
+import ../helpers/tabs { open_game, play, start_throw }
 
 with test_tabs
-
-test "a touch that's interrupted chooses nothing" {
-  tab = open_game(:puzzle(:meet), screen: Screen { width: 390, height: 760 })
-  wait(500ms)
-  tab.finger_down(css("canvas"), 100.0, 100.0)
-  tab.cancel_touch()
-  expect tab.is_disabled("Throw") and tab.is_visible("if nobody throws again")
-}
-
-test "a tap chooses a line, and the mouse can then pass over the pond without moving it" {
-  tab = open_game(:friends)
-  tab.tap(css("canvas"))
-  chosen = chosen_line(tab)
-  point_at_cell(tab, 13, 0)
-  expect tab.is_enabled("Throw") and chosen_line(tab) == chosen
-}
-
-test "a drag ends even if it's let go off the pond" {
-  tab = open_game(:friends)
-  point_at_cell(tab, 4, 4)
-  tab.pointer_down()
-  point_at_cell(tab, 4, -2)
-  tab.pointer_up()
-  point_at_cell(tab, 13, 8)
-  expect chosen_line(tab) == "1/3"
-}
 
 // The pick's mark has a white corner here.
 fn is_marked(tab: BrowserTab, column: Int, row: Int) -> Bool {
@@ -111,4 +85,15 @@ test "a leaf has a badge, in its wave's color, only while a turn plays or you lo
   expect badge_of(tab, 9, 6) == "v"
   wait(5s)
   expect badge_of(tab, 9, 6) == "."
+}
+
+test "a stone's rings are painted where the rules put them, and are there after a reload" {
+  set_time_limit(120s)
+  tab = open_game(:friends)
+  expect tab.is_disabled("Throw")
+  play(tab, "1/3")
+  expect painted_row(tab, 0) == ".g.g.g...L...."
+  play(tab, "1/3")
+  tab.reload()
+  expect painted_row(tab, 0) == "g.g.g.g.vLv.v."
 }

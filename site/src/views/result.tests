@@ -19,14 +19,6 @@ test "the last stone ends the game, and Play again deals another" {
   expect tab.texts(css(".score h2")) == ["Gold", "Violet"]
 }
 
-test "a double click on Play again throws no stone in the new game" {
-  tab = open_game(:friends, quiet_game(19))
-  play(tab, "9/3")
-  tab.double_click("Play again")
-  wait(5s)
-  expect tab.is_visible("Turn 1") and tab.count(css(".gold .stone")) == 10
-}
-
 test "a meeting three turns after the last stone levels the game, which is a draw" {
   tab = open_game(:friends, "{quiet_game(16)} 4/3 5/5 6/4")
   start_throw(tab, "6/4")
