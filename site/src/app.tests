@@ -1,7 +1,6 @@
+// The page as a whole. Each of its parts has its tests beside it, in state/ or views/.
 import test_tabs { css }
-import ./helpers/games { b_is_threatened }
-import ./helpers/tabs { chosen_line, open_game, open_page, play }
-import ./rules/rivals { Rival }
+import ./helpers/tabs { open_game, open_page, play }
 
 with test_tabs
 
@@ -11,20 +10,6 @@ test "a first visit is a duel, in which the rival answers and the turn comes bac
   play(tab, "5/4")
   expect tab.is_visible("Turn 3") and tab.is_enabled("Square 1")
   expect (tab.count(css(".gold .stone")), tab.count(css(".violet .stone"))) == (9, 9)
-}
-
-test "a hint chooses a line that meets the threat, and doesn't throw it" {
-  tab = open_game(:friends, b_is_threatened)
-  tab.click("Hint")
-  expect tab.texts(css(".spoiled")) == ["Stopped Gold takes B3"] and tab.is_enabled("Throw")
-}
-
-test "a hint is the Heron's line, whoever the rival is" {
-  set_time_limit(120s)
-  rival = Rival.all[each(0..Rival.all.size)]
-  tab = open_game(:duel(rival), "7/3 9/3")
-  tab.click("Hint")
-  expect chosen_line(tab) == "4/4"
 }
 
 test "random clicks and keys break nothing" {

@@ -1,3 +1,4 @@
+// What's painted on the pond.
 import test_tabs { BrowserTab, TestColor, css, wait }
 import ../helpers/canvas { badge_of, color_near, painted_row }
 import ../helpers/figures { figure }

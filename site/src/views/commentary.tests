@@ -1,3 +1,4 @@
+// The prompt, and the sentence that says what a line does.
 import test_tabs { css }
 import ../helpers/canvas { point_at_cell }
 import ../helpers/games { b_is_threatened }

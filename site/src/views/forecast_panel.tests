@@ -1,3 +1,4 @@
+// The forecast's table and its list of meetings.
 import test_tabs { BrowserTab, css, wait }
 import ../helpers/canvas { point_at_cell, shows_future }
 import ../helpers/figures { figure }

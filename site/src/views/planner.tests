@@ -1,3 +1,4 @@
+// A picked leaf's list of plans.
 import test_tabs { BrowserTab, css, wait }
 import ../helpers/games { b_is_threatened, b_is_won }
 import ../helpers/tabs { chosen_line, open_game, picked, plan_button, promised }

@@ -1,11 +1,13 @@
+// Hint, and its notice that a puzzle can't be solved.
 import json
 import test_tabs { BrowserTab, css, wait }
-import ../helpers/games { record_of, saved_game }
+import ../helpers/games { b_is_threatened, record_of, saved_game }
 import ../helpers/tabs {
   Screen, chosen_line, desktop, open_game, open_page, phone, play, start_game, start_throw, touch,
 }
 import ../rules/puzzles { Puzzle }
 import ../rules/record { Record }
+import ../rules/rivals { Rival }
 
 with test_tabs
 
@@ -138,4 +140,51 @@ test "any change to the game ends the notice, and Hint brings it back only if it
     expect notices(tab) == if is_lost(tab) { 1 } else { 0 }
     tab.store(:local, "game", saved_game(:friends))
   }
+}
+
+test "a hint chooses a line that meets the threat, and doesn't throw it" {
+  tab = open_game(:friends, b_is_threatened)
+  tab.click("Hint")
+  expect tab.texts(css(".spoiled")) == ["Stopped Gold takes B3"] and tab.is_enabled("Throw")
+}
+
+test "a hint is the Heron's line, whoever the rival is" {
+  set_time_limit(120s)
+  rival = Rival.all[each(0..Rival.all.size)]
+  tab = open_game(:duel(rival), "7/3 9/3")
+  tab.click("Hint")
+  expect chosen_line(tab) == "4/4"
+}
+
+test "a hint says when a puzzle is lost, and after Undo the hints solve it" {
+  set_time_limit(120s)
+  tab = open_game(:puzzle(:crosswind))
+  play(tab, "1/3")
+  tab.click("Hint")
+  expect tab.has_text(css(".prompt"), "No line can solve it") and tab.is_disabled("Throw")
+  tab.click("Undo")
+  for _ in 0..2 {
+    tab.click("Hint")
+    tab.click("Throw")
+    wait(15s)
+  }
+
+  expect tab.texts(css(".prompt")) == ["Solved. You 9, Rival 0."]
+}
+
+test "the hints solve Harvest, and say when its first throw has lost it" {
+  set_time_limit(120s)
+  tab = open_game(:puzzle(:harvest))
+  play(tab, "1/3")
+  tab.click("Hint")
+  expect tab.has_text(css(".prompt"), "No line can solve it") and tab.is_disabled("Throw")
+  tab.click("Undo")
+  for line in ["2/4", "6/3", "7/4"] {
+    tab.click("Hint")
+    expect chosen_line(tab) == line
+    tab.click("Throw")
+    wait(10s)
+  }
+
+  expect tab.texts(css(".prompt")) == ["Solved. You 19, Rival 0."]
 }

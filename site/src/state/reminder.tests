@@ -1,3 +1,4 @@
+// When a reminder shows, and what drops it.
 import test_tabs { BrowserTab, becomes_true, css, wait }
 import ../helpers/games { saved_game }
 import ../helpers/tabs {
