@@ -29,3 +29,5 @@ pub const b_is_won = "7/3 9/3 1/3 9/3 9/5 7/5 5/5"
 pub fn quiet_game(throws: Int) -> Text {
   ("7/3 9/3" + " 1/3 9/3".repeat(9)).words().list()[..throws].join(" ")
 }
+
+pub const harvest_solution: List<Text> = ["2/4", "6/3", "7/4"]

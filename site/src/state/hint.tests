@@ -1,7 +1,7 @@
 // Hint, and its notice that a puzzle can't be solved.
 import json
 import test_tabs { BrowserTab, css, wait }
-import ../helpers/games { b_is_threatened, record_of, saved_game }
+import ../helpers/games { b_is_threatened, harvest_solution, record_of, saved_game }
 import ../helpers/tabs {
   Screen, chosen_line, desktop, open_game, open_page, phone, play, start_game, start_throw, touch,
 }
@@ -179,7 +179,7 @@ test "the hints solve Harvest, and say when its first throw has lost it" {
   tab.click("Hint")
   expect tab.has_text(css(".prompt"), "No line can solve it") and tab.is_disabled("Throw")
   tab.click("Undo")
-  for line in ["2/4", "6/3", "7/4"] {
+  for line in harvest_solution {
     tab.click("Hint")
     expect chosen_line(tab) == line
     tab.click("Throw")

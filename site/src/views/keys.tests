@@ -1,7 +1,8 @@
 // Playing from the keyboard.
 import test_tabs { css, wait }
+import ../helpers/figures { counts }
 import ../helpers/games { b_is_threatened }
-import ../helpers/tabs { chosen_line, open_game, play }
+import ../helpers/tabs { choose_line, chosen_line, open_game, picked, play }
 
 with test_tabs
 
@@ -19,6 +20,34 @@ test "a turn can be played from the keyboard" {
   tab.press("right")
   tab.press_in("Look ahead", "right")
   expect chosen_line(tab) == "5/4" and tab.value("Look ahead") == "1"
+}
+
+test "a stride with no square chooses the middle one, and the arrows stop at the ends" {
+  set_time_limit(120s)
+  tab = open_game(:friends)
+  tab.click("Stride 3")
+  expect chosen_line(tab) == "5/3"
+  tab.press("left")
+  for _ in 0..6 { tab.press("up") }
+  expect chosen_line(tab) == "1/3"
+  for _ in 0..10 { tab.press("down") }
+  expect chosen_line(tab) == "9/3"
+}
+
+test "Escape closes only a figure's tooltip, and a second one clears the line and the pick" {
+  set_time_limit(120s)
+  tab = open_game(:friends, b_is_threatened)
+  tab.click("Pick B3")
+  choose_line(tab, "2/4")
+  tab.focus("Look ahead")
+  for key in ["shift+tab", "down"] { tab.press(key) }
+  wait(1s)
+  expect counts(tab) == ["3 gold rings and 1 violet"]
+
+  tab.press("escape")
+  expect counts(tab).is_empty() and chosen_line(tab) == "2/4" and picked(tab) == ["B3"]
+  tab.press("escape")
+  expect chosen_line(tab) == "4" and tab.is_disabled("Throw") and picked(tab).is_empty()
 }
 
 test "keys do nothing to the game while the rules are open" {

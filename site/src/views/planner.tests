@@ -36,6 +36,19 @@ test "a leaf's list has its five best plans, and the rest on request" {
   expect list(tab) == five
 }
 
+test "Show fewer hides a chosen plan, and keeps its line and the pick" {
+  set_time_limit(120s)
+  tab = open_game(:friends)
+  for target in ["Pick B3", "Show 4 more", plan_button("9/5 then 7/3 turn 6, gain 3")] {
+    tab.click(target)
+  }
+
+  expect tab.count(css(".plan[aria-pressed=true]")) == 1
+  tab.click("Show fewer")
+  expect tab.count(css(".plan")) == 5 and tab.count(css(".plan[aria-pressed=true]")) == 0
+  expect picked(tab) == ["B3"] and chosen_line(tab) == "9/5"
+}
+
 test "choosing a plan chooses its first line, and leaves the game, the pick and the list alone" {
   set_time_limit(120s)
   tab = open_game(:friends)

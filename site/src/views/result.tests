@@ -1,6 +1,6 @@
 // The end of a game, and its card.
 import test_tabs { BrowserTab, css, wait }
-import ../helpers/games { quiet_game }
+import ../helpers/games { harvest_solution, quiet_game, saved_game }
 import ../helpers/tabs { open_game, play, start_throw }
 import ../rules/puzzles { Puzzle }
 import ../rules/stones { Side }
@@ -71,4 +71,29 @@ test "a puzzle's card is in Gold's color if it's solved, and otherwise in neithe
   play(tab, line)
   expect tab.texts(css(".result :is(h2, p)")) == [verdict, score]
   expect if verdict == "Solved" { colors(tab) == ["gold"] } else { colors(tab).is_empty() }
+}
+
+test "the Heron wins a duel against ten throws of 5/4, and Play again starts another with it" {
+  set_time_limit(240s)
+  tab = open_game(:duel(:heron))
+  for _ in 0..10 { play(tab, "5/4") }
+  wait(10s)
+  answers = ["4/5", "3/4", "6/5", "6/4", "7/4", "3/5", "5/5", "1/5", "3/4", "7/5"]
+  thrown = answers.map(answer => "5/4 {answer}").join(" ")
+  expect tab.stored(:local, "game") == saved_game(:duel(:heron), thrown)
+  expect tab.texts(css(".history li"))[0].starts_with("23 ")
+  expect tab.texts(css(".prompt")) == ["Heron wins. You 0, Heron 22."]
+
+  tab.click("Play again")
+  expect tab.is_visible("Turn 1") and tab.texts(css(".score h2")) == ["You", "Heron"]
+}
+
+test "the last puzzle's card leads to a duel with the Heron, where a winner is offered no lesson" {
+  set_time_limit(120s)
+  tab = open_game(:puzzle(:harvest))
+  for line in harvest_solution { play(tab, line) }
+  expect tab.texts(css(".result .primary")) == ["Duel the Heron"]
+  tab.click("Duel the Heron")
+  expect tab.is_visible("Turn 1") and tab.texts(css(".score h2")) == ["You", "Heron"]
+  expect tab.is_visible("Make your rings meet") and not tab.is_visible("Learn with a puzzle")
 }
