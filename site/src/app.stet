@@ -1,5 +1,6 @@
 import icons { Icon }
 import widgets/tooltips
+import ./state/hint
 import ./state/look_ahead
 import ./state/session
 import ./state/sound
@@ -47,7 +48,7 @@ view Header() {
   <header class="row">
     <h1>"Where the Ripples Meet"</h1>
     <div class="row tools">
-      <button class="ghost" disabled={session.player is none} on.click={session.hint()}>
+      <button class="ghost" disabled={session.player is none} on.click={hint.ask()}>
         <Icon name={icons.lightbulb}/><span class="word">"Hint"</span>
       </button>
       <button class="ghost" disabled={not session.can_undo} on.click={session.undo()}>

@@ -3,6 +3,8 @@ import ../rules/effects { effects }
 import ../rules/forecast { schedule }
 import ../state/aim
 import ../state/future
+import ../state/hint
+import ../state/lesson
 import ../state/playback
 import ../state/session
 import ../words
@@ -10,7 +12,7 @@ import ./keys
 
 live status = match playback.beat {
   some(beat) => words.happening(session.record, beat)
-  none if session.is_dead_end => words.dead_end
+  none if hint.is_dead_end => words.dead_end
   none => words.prompt(session.record, session.game, schedule(future.standing_outlooks))
 }
 
@@ -35,8 +37,8 @@ pub view History() {
         "Each touch of a stone starts a ring, which widens by one cell a turn. Gold rings count +1, "
         "and violet ones −1. Build a net wave as high as a leaf's number, and it's yours."
       </p>
-      if session.offers_lesson {
-        <button on.click={session.start_lesson()}>"Learn with a puzzle"</button>
+      if lesson.is_offered {
+        <button on.click={lesson.start()}>"Learn with a puzzle"</button>
       }
     } else {
       <h2>"So far"</h2>

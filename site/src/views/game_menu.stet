@@ -5,6 +5,7 @@ import ../rules/puzzles { Puzzle }
 import ../rules/record { Mode }
 import ../rules/rivals { Rival }
 import ../state/session
+import ../state/wins
 
 table character_of(rival: Rival) -> Str {
   :duckling => "Throws almost the first stone it finds."
@@ -69,7 +70,7 @@ view Choice(mode: Mode, title: Str, detail: Str, on.pick: Mode) {
   <button class="choice" on.click={on.pick(mode)}>
     <strong>
       {title}
-      if session.wins.has(mode) {
+      if wins.modes.has(mode) {
         <span class="badge success"><Icon name={icons.check}/>" Won"</span>
       }
     </strong>

@@ -1,6 +1,7 @@
 // Playing from the keyboard.
 import widgets/shortcuts { Command }
 import ../state/aim
+import ../state/hint
 import ../state/pick
 import ../state/session
 
@@ -37,7 +38,7 @@ pub fn press(event: KeyEvent) {
       aim.clear()
       pick.clear()
     }
-    :hint => session.hint()
+    :hint => hint.ask()
   }
 }
 

@@ -5,6 +5,7 @@ import ../rules/reminders { Reminder }
 import ../rules/stones { Side }
 import ../state/aim
 import ../state/pick
+import ../state/reminder
 import ../state/session
 import ../words
 import ./leaf_chip { LeafChip }
@@ -27,7 +28,7 @@ pub view Planner() {
       }
     </div>
     <div class="offers">
-      if session.reminder is some(reminder) { <Finish reminder={reminder}/> }
+      if reminder.due is some(due) { <Finish reminder={due}/> }
       if (session.player, pick.leaf) is (some(side), some(leaf)) {
         <PlanList key={leaf.name} side={side} leaf={leaf}/>
       } else {
