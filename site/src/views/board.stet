@@ -1,29 +1,14 @@
-// The canvas, and aiming by pointing at it.
+// The canvas, and the loop that paints it. What a press on it does is in pointer.stet.
 import browser
-import ../paint/layout { Point }
 import ../paint/picture { paint }
 import ../paint/scene { Pick, Scene }
-import ../rules/stones { Throw }
 import ../state/aim
 import ../state/future
 import ../state/look_ahead
 import ../state/pick
 import ../state/playback
 import ../state/session
-
-var is_dragging = false
-
-// Whether this run of clicks began on the pond. A double click on a card or a dialog takes it away
-// with its first click, and the second then lands here.
-var owns_clicks = false
-
-var last_aimed: Throw? = none
-
-// The line that the latest press chose, unless a key or a change to the game has since dropped it.
-live pressed_line: Throw? = if aim.chosen == @last_aimed { @last_aimed } else { none }
-
-// What that was as the latest press began.
-var line_before: Throw? = none
+import ./pointer
 
 fn animate(canvas: HTMLCanvasElement) {
   var last_frame = 0.0
@@ -43,38 +28,6 @@ fn current_scene() -> Scene {
   Scene { ..scene, meetings: future.meetings, pick: picked }
 }
 
-fn throw_at(event: PointerEvent) -> Throw? {
-  point =
-    layout.from_canvas(Point { x: event.x, y: event.y }, Point { x: event.width, y: event.height })
-  layout.throw_toward(point, try session.player, aim.stride)
-}
-
-fn aim_at(event: PointerEvent) {
-  @last_aimed = throw_at(event)
-  if @last_aimed is some(throw) { aim.choose(throw) }
-}
-
-// A finger may only be scrolling the page, so it aims by a tap alone, which arrives as a click.
-fn press(event: PointerEvent) {
-  if event.click_count <= 1 { @owns_clicks = true }
-  if event.button != 0 or not @owns_clicks { return }
-  @line_before = @pressed_line
-  @is_dragging = true
-  aim_at(event)
-}
-
-// A browser counts two presses as a double one if they're near, and so they may be on two lines.
-fn throw_if_repeated() {
-  if @owns_clicks and @pressed_line is not none and @pressed_line == @line_before {
-    session.throw_stone()
-  }
-}
-
-fn follow(event: PointerEvent) {
-  if event.touch { return }
-  if @is_dragging { aim_at(event) } else { aim.hover(throw_at(event)) }
-}
-
 // The empty on.pointerdown lets a drag go on past the pond's edge.
 pub view Board() {
   <canvas
@@ -83,12 +36,12 @@ pub view Board() {
     class.aiming={session.player is not none}
     on.mount={await animate(element)}
     on.pointerdown={}
-    on.mousedown={press(event)}
-    on.pointermove={follow(event)}
-    on.mouseup={@is_dragging = false}
-    on.pointercancel={@is_dragging = false}
+    on.mousedown={pointer.press(event)}
+    on.pointermove={pointer.follow(event)}
+    on.mouseup={pointer.release()}
+    on.pointercancel={pointer.release()}
     on.pointerleave={aim.hover(none)}
-    on.mouseleave={@owns_clicks = false}
-    on.dblclick={throw_if_repeated()}
+    on.mouseleave={pointer.forget_presses()}
+    on.dblclick={pointer.double_press()}
   ></canvas>
 }
