@@ -42,7 +42,7 @@ const screens = {
     await beginPlan(page, "Square 9", "Stride 3");
     for (const label of ["3/3", "Pick K3"]) await page.press(label);
   },
-  async "a spoiled reminder"(page) {
+  async "a plan that is off"(page) {
     await beginPlan(page, "Square 2", "Stride 4");
     await page.press("Pick K3");
   },

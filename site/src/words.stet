@@ -119,8 +119,8 @@ pub fn reward_of(plan: Plan) -> Text {
   "turn {turn}, gain {plan.gain}"
 }
 
-// What's said in place of a reminder whose plan the other side has spoiled.
-pub fn spoiled(reminder: Reminder) -> Text {
+// What's said in place of a reminder whose line no longer takes its leaf.
+pub fn plan_is_off(reminder: Reminder) -> Text {
   "Your plan for {reminder.leaf.label()} is off: {written(reminder.line)} no longer takes it."
 }
 

@@ -48,11 +48,11 @@ pub proof fn ends_with_its_rings(game: Game) {
 }
 
 proof fn empty_schedule(outlooks: [Outlook]) {
-  spec is_settled = every outlook in outlooks {
+  spec has_nothing_due = every outlook in outlooks {
     outlook.leaf.capture is not none or outlook.capture is none
   }
 
-  claim schedule(outlooks).is_empty() == is_settled
+  claim schedule(outlooks).is_empty() == has_nothing_due
 }
 
 pub proof fn turns_pass(pond: Pond, turns: Int) {

@@ -38,7 +38,7 @@ pub fn capture_by(throws: [Throw], leaf: Leaf, last_turn: Int, later: Throw? = n
 }
 
 // Who gets each leaf in the end.
-fn fates(throws: [Throw], leaves: [Leaf], later: Throw? = none) -> List<Capture?> {
+fn final_captures(throws: [Throw], leaves: [Leaf], later: Throw? = none) -> List<Capture?> {
   leaves.map(leaf => capture_by(throws, leaf, throws.size + 8, later: later))
 }
 
@@ -66,13 +66,13 @@ fn file(edit group: List<Plan>, plan: Plan) {
 pub fn plans(throws: [Throw], leaves: [Leaf], picked: Int) -> Plans {
   me = if throws.size % 2 == 0 { Side.gold } else { Side.violet }
   lines = List.filled_by(27, i => Throw { row: i / 3, stride: 3 + i % 3 })
-  idle = fates(throws, leaves)
+  idle = final_captures(throws, leaves)
   was = idle[picked]
   due: Int? = if was is some(capture) and capture.side == me { capture.turn } else { none }
 
   var takes = List<Plan>(), saves = List<Plan>(), two_stone = List<Plan>()
   for first in lines {
-    ending = fates(throws + [first], leaves)
+    ending = final_captures(throws + [first], leaves)
     gain = lead_of(me, leaves, ending) - lead_of(me, leaves, idle)
     if ending[picked] is some(now) {
       if now.side == me and now.turn < (due else 99) {
@@ -90,7 +90,7 @@ pub fn plans(throws: [Throw], leaves: [Leaf], picked: Int) -> Plans {
         now = capture_by(throws + [first], leaves[picked], throws.size + 9, later: second)
           else continue
         if now.side != me { continue }
-        ending = fates(throws + [first], leaves, later: second)
+        ending = final_captures(throws + [first], leaves, later: second)
         gain = lead_of(me, leaves, ending) - lead_of(me, leaves, idle)
         file(edit ways, Plan { first, second, turn: now.turn, gain })
       }
@@ -105,7 +105,7 @@ pub fn plans(throws: [Throw], leaves: [Leaf], picked: Int) -> Plans {
 // What a reminder of this line offers to the side that throws next.
 pub fn finish(throws: [Throw], leaves: [Leaf], picked: Int, line: Throw) -> Plan? {
   me = if throws.size % 2 == 0 { Side.gold } else { Side.violet }
-  (idle, ending) = (fates(throws, leaves), fates(throws + [line], leaves))
+  (idle, ending) = (final_captures(throws, leaves), final_captures(throws + [line], leaves))
   now = try ending[picked]
   if now.side != me { return none }
   gain = lead_of(me, leaves, ending) - lead_of(me, leaves, idle)

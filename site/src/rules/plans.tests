@@ -6,8 +6,8 @@ import ./rivals { Rival }
 
 fn plans_after(thrown: Str, name: Str) -> Plans {
   game = record_of(:friends, thrown).game()
-  leaf = game.pond.leaves.find_where(it => it.label() == name) else panic("there's no such leaf")
-  plans_for(game, game.thrower() else panic("the game is over"), leaf)
+  place = game.pond.leaves.find_where(it => it.label() == name) else panic("there's no such leaf")
+  plans_for(game, game.thrower() else panic("the game is over"), place)
 }
 
 fn written(line: Throw) -> Text { "{line.row + 1}/{line.stride}" }

@@ -1,6 +1,6 @@
 // The water and what floats on it, from one turn to the next.
 import ./grid { Cell }
-import ./meetings
+import ./lone_stone
 import ./rings { Radius, Ring, rings_from, strength, wave, widened }
 import ./stones { Side, Throw }
 
@@ -38,7 +38,7 @@ pub type Pond {
   // A ring is always exactly as wide as it is old.
   claim every ring in @rings { ring.radius == @turn + 1 - ring.turn }
   // No more than two of a turn's rings ever cross a cell together, and that lifts no leaf.
-  claim meetings.cross_in_pairs_at_most(@rings)
+  claim lone_stone.cross_in_pairs_at_most(@rings)
 
 pub fn Pond.new(leaves: [Leaf]) -> Pond { Pond { turn: 0, rings: [], leaves } }
 
@@ -59,9 +59,9 @@ pub fn Pond.with_stone(self, side: Side, throw: Throw) -> Pond {
   turn = @turn + 1
   started = rings_from(side, throw, turn)
   prove every cell: Cell {
-    every radius: Radius { meetings.crossing(started, turn, cell, radius) <= 2 }
+    every radius: Radius { lone_stone.crossing(started, turn, cell, radius) <= 2 }
   } by {
-    meetings.one_stone(side, throw, turn, cell, radius)
+    lone_stone.one_stone(side, throw, turn, cell, radius)
   }
 
   Pond { ..self, rings: @rings + started }
@@ -89,7 +89,7 @@ pub fn Pond.advanced(self) -> Pond {
   // It always takes a meeting of the winner's rings from different turns.
   claim every i, leaf in @leaves {
     if leaf.capture is none and result.leaves[i].capture is some(capture) {
-      meetings.is_meeting(result.rings, capture.side, leaf.cell)
+      lone_stone.spans_two_turns(result.rings, capture.side, leaf.cell)
     }
   }
 
@@ -106,18 +106,18 @@ pub fn Pond.advanced(self) -> Pond {
   (turn, rings) = (@turn + 1, widened(@rings))
   prove every thrown: Int {
     every cell: Cell {
-      every radius: Radius { meetings.crossing(rings, thrown, cell, radius) <= 2 }
+      every radius: Radius { lone_stone.crossing(rings, thrown, cell, radius) <= 2 }
     }
   } by {
-    meetings.widening_adds_none(@rings, thrown, cell, radius)
+    lone_stone.widening_adds_none(@rings, thrown, cell, radius)
   }
 
   prove every cell: Cell {
     every side: Side {
-      strength(rings, side, cell) < 3 or meetings.is_meeting(rings, side, cell)
+      strength(rings, side, cell) < 3 or lone_stone.spans_two_turns(rings, side, cell)
     }
   } by {
-    meetings.three_rings_are_a_meeting(rings, side, cell)
+    lone_stone.three_rings_span_two_turns(rings, side, cell)
   }
 
   Pond { turn, rings, leaves: @leaves.map(leaf => leaf.judged(rings, turn)) }

@@ -75,7 +75,7 @@ test "in a well-played duel, whatever the answer to a plan, its reminder is as a
   set_time_limit(120s)
   seed = each(0..3)
 
-  var record = Record { mode: :friends, seed }, offered = 0, spoiled = 0
+  var record = Record { mode: :friends, seed }, offered = 0, off = 0
   while record.game().thrower() is some(side) {
     game = record.game()
     for i, leaf in game.pond.leaves {
@@ -87,12 +87,12 @@ test "in a well-played duel, whatever the answer to a plan, its reminder is as a
         throws = record.throws + [begun.first, answer]
         expected = model.finish(throws, game.pond.leaves, i, reminder.line)
         expect reminder.plan(game.played(begun.first).played(answer)) == expected
-        if expected is none { spoiled += 1 } else { offered += 1 }
+        if expected is none { off += 1 } else { offered += 1 }
       }
     }
 
     record = record.with_throw(Rival.frog.choose(game, side, seed))
   }
 
-  expect offered >= 100 and spoiled >= 100
+  expect offered >= 100 and off >= 100
 }

@@ -2,7 +2,8 @@
 import ./grid { Cell, distance }
 import ./stones { Side, Throw }
 
-// A ring counts for this many turns, and then fades.
+// A ring counts for this many turns, and then fades. The claims write 6 on purpose. That's the
+// number in the README's rules, and if they used this name, a slip here would change them too.
 pub const ring_life = 6
 
 pub type Radius = Int where 0 <= it <= ring_life

@@ -138,8 +138,8 @@ pub fn Rival.choose(self, game: Game, side: Side, seed: Int) -> Throw {
       final_lead(game.splashed(line), side) <= final_lead(game.splashed(best), side)
     }
   } by {
-    last_stone_settles_it(game.splashed(line), side, last)
-    last_stone_settles_it(game.splashed(best), side, last)
+    last_stone_decides_it(game.splashed(line), side, last)
+    last_stone_decides_it(game.splashed(best), side, last)
   }
 
   best
@@ -172,15 +172,18 @@ pub proof fn heron_plays_for_the_score(
   last = game.order.size
   chosen = Rival.heron.choose(game, side, seed)
   end = game.played(chosen).splashed(answer)
-  last_stone_settles_it(end, side, last)
+  last_stone_decides_it(end, side, last)
   prove every reply: Throw {
     worth(game.played(line).splashed(reply), side, last) >= sure_value * lead
   } by {
-    last_stone_settles_it(game.played(line).splashed(reply), side, last)
+    last_stone_decides_it(game.played(line).splashed(reply), side, last)
   }
 
   prove worth(end, side, last) >= sure_value * lead
 }
+
+// The spec functions below say what a good line is. They look like the code above, and are kept
+// apart from it on purpose, so that one slip can't change both.
 
 // How many points a side ends up ahead by, if nobody throws again.
 spec fn final_lead(pond: Pond, side: Side) -> Int {
@@ -189,7 +192,7 @@ spec fn final_lead(pond: Pond, side: Side) -> Int {
 
 // How a leaf fares for a side, from worst to best: lost by the end of this turn, due to be lost,
 // left afloat, due to be won, or won by the end of this turn.
-spec fn fate(outlook: Outlook, side: Side, turn: Int, last: Int) -> Int {
+spec fn leaf_grade(outlook: Outlook, side: Side, turn: Int, last: Int) -> Int {
   capture = outlook.capture else return 0
   if capture.side == side {
     if capture.turn <= turn or turn >= last { 2 } else { 1 }
@@ -202,15 +205,15 @@ spec fn fate(outlook: Outlook, side: Side, turn: Int, last: Int) -> Int {
 spec fn outdoes(better: Pond, worse: Pond, side: Side, last: Int) -> Bool {
   (highs, lows, turn) = (forecast(better), forecast(worse), better.turn + 1)
   (every i in 0..highs.size {
-    fate(highs[i], side, turn, last) >= fate(lows[i], side, turn, last)
+    leaf_grade(highs[i], side, turn, last) >= leaf_grade(lows[i], side, turn, last)
   })
     and any i in 0..highs.size {
-      fate(highs[i], side, turn, last) > fate(lows[i], side, turn, last)
+      leaf_grade(highs[i], side, turn, last) > leaf_grade(lows[i], side, turn, last)
     }
 }
 
 spec fn leaf_worth(outlook: Outlook, side: Side, turn: Int, last: Int) -> Int {
-  outlook.leaf.weight * match fate(outlook, side, turn, last) {
+  outlook.leaf.weight * match leaf_grade(outlook, side, turn, last) {
     2 => sure_value
     1 => scheduled_value
     0 => 0
@@ -232,7 +235,7 @@ proof fn outdoing_is_worth_more(better: Pond, worse: Pond, side: Side, last: Int
   }
 }
 
-proof fn last_stone_settles_it(pond: Pond, side: Side, last: Int) {
+proof fn last_stone_decides_it(pond: Pond, side: Side, last: Int) {
   claim if pond.turn + 1 >= last {
     worth(pond, side, last) == sure_value * final_lead(pond, side)
   }

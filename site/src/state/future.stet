@@ -20,4 +20,4 @@ pub live outlooks = forecast(@pond)
 pub live meetings = schedule(@outlooks)
 
 // The meetings that the line would call off, or beat to their leaves.
-pub live spoiled = schedule(@standing_outlooks).filter(meeting => not meeting.is_kept_in(@meetings))
+pub live stopped = schedule(@standing_outlooks).filter(meeting => not meeting.is_kept_in(@meetings))

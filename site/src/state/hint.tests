@@ -65,7 +65,7 @@ test "the notice stays while you try lines, and the puzzle's brief is back after
   tab = open_game(:puzzle(:harvest), "1/3")
   for key in ["h", "down", "right", "escape"] { tab.press(key) }
 
-  // An open tab keeps its game when the save is spoiled.
+  // An open tab keeps its game when the save can't be read.
   tab.store(:local, "game", "nonsense")
   wait(6s)
   expect tab.is_visible("Turn 2") and tab.texts(css(".prompt")) == [notice]
@@ -145,7 +145,7 @@ test "any change to the game ends the notice, and Hint brings it back only if it
 test "a hint chooses a line that meets the threat, and doesn't throw it" {
   tab = open_game(:friends, b_is_threatened)
   tab.click("Hint")
-  expect tab.texts(css(".spoiled")) == ["Stopped Gold takes B3"] and tab.is_enabled("Throw")
+  expect tab.texts(css(".stopped")) == ["Stopped Gold takes B3"] and tab.is_enabled("Throw")
 }
 
 test "a hint is the Heron's line, whoever the rival is" {

@@ -45,8 +45,8 @@
 .meetings { display: grid; gap: 0.3rem; margin: 0; padding: 0; list-style: none }
 .meetings li { display: flex; align-items: center; gap: 0.5rem; margin: 0; font-size: 0.9rem }
 .meetings strong { min-width: 4.2rem; color: var(--side) }
-.spoiled strong { color: var(--foreground) }
-.spoiled .taker { color: var(--muted-foreground); text-decoration: line-through }
+.stopped strong { color: var(--foreground) }
+.stopped .taker { color: var(--muted-foreground); text-decoration: line-through }
 
 /* The slider's stops line up with the table's seven columns. */
 .look-ahead { gap: 0; justify-items: center; margin: 0 }

@@ -164,21 +164,21 @@ view LookAhead() {
 view Meetings() {
   <ul class="meetings" aria-label="Meetings">
     for meeting in future.meetings key meeting.leaf.name {
-      <Appointment meeting={meeting} is_spoiled={false}/>
+      <Appointment meeting={meeting} is_stopped={false}/>
     }
-    for meeting in future.spoiled key meeting.leaf.name {
-      <Appointment meeting={meeting} is_spoiled={true}/>
+    for meeting in future.stopped key meeting.leaf.name {
+      <Appointment meeting={meeting} is_stopped={true}/>
     }
-    if future.meetings.is_empty() and future.spoiled.is_empty() {
+    if future.meetings.is_empty() and future.stopped.is_empty() {
       <li class="muted">"No meeting is strong enough to lift a leaf."</li>
     }
   </ul>
 }
 
-view Appointment(meeting: Meeting, is_spoiled: Bool) {
-  <li class={meeting.side.name} class.spoiled={is_spoiled}>
+view Appointment(meeting: Meeting, is_stopped: Bool) {
+  <li class={meeting.side.name} class.stopped={is_stopped}>
     <strong>
-      if is_spoiled { "Stopped " } else { "Turn {meeting.turn} " }
+      if is_stopped { "Stopped " } else { "Turn {meeting.turn} " }
     </strong>
     <span class="taker">{words.doing(session.record, meeting.side, "take")} " "</span>
     <LeafChip leaf={meeting.leaf}/>

@@ -118,7 +118,7 @@ test "a line under the mouse shows what it would cancel, until the mouse leaves"
   // This stone sinks at (5, 2), beside B.
   point_at_cell(tab, 5, 2)
   expect tab.is_visible("with this throw") and tab.count(css(".changed")) > 0
-  expect tab.texts(css(".spoiled")) == ["Stopped Gold takes B3"]
+  expect tab.texts(css(".stopped")) == ["Stopped Gold takes B3"]
 
   tab.hover(css("h1"))
   expect tab.is_visible("if nobody throws again") and tab.count(css(".changed")) == 0

@@ -45,7 +45,7 @@ view Finish(reminder: Reminder) {
     if @rest is some(plan) {
       <Group title="Finish {reminder.leaf.label()}" plans={[plan]}/>
     } else {
-      <p>{words.spoiled(reminder)}</p>
+      <p>{words.plan_is_off(reminder)}</p>
     }
   </div>
 }

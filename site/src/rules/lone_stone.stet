@@ -18,7 +18,7 @@ pub spec fn cross_in_pairs_at_most(rings: [Ring]) -> Bool {
 }
 
 // Whether a side has rings from two different turns under a cell.
-pub spec fn is_meeting(rings: [Ring], side: Side, cell: Cell) -> Bool {
+pub spec fn spans_two_turns(rings: [Ring], side: Side, cell: Cell) -> Bool {
   any a in rings {
     a.side == side
       and a.is_under(cell)
@@ -84,13 +84,13 @@ pub proof fn widening_adds_none(rings: [Ring], turn: Int, cell: Cell, radius: Ra
   claim crossing(widened(rings), turn, cell, radius) <= crossing(rings, turn, cell, radius)
 }
 
-pub proof fn three_rings_are_a_meeting(rings: [Ring], side: Side, cell: Cell) {
+pub proof fn three_rings_span_two_turns(rings: [Ring], side: Side, cell: Cell) {
   require cross_in_pairs_at_most(rings)
   require every a in rings {
     every b in rings { a.turn != b.turn or a.radius == b.radius }
   }
 
-  claim if strength(rings, side, cell) >= 3 { is_meeting(rings, side, cell) }
+  claim if strength(rings, side, cell) >= 3 { spans_two_turns(rings, side, cell) }
 
   if rings.first_where(ring => ring.side == side and ring.is_under(cell)) is some(first) {
     prove crossing(rings, first.turn, cell, first.radius) <= 2
