@@ -1,4 +1,4 @@
-// Looking ahead by touch, which look_ahead.stet also does.
+// Looking ahead by a tap on a figure. Its rules are in look_ahead.stet.
 import test_tabs { css, role, wait }
 import ../helpers/canvas { color_near, painted_row, shows_future }
 import ../helpers/figures { counts, figure }
